@@ -1,0 +1,67 @@
+// What the installer has chosen: where each device is wired, and which services are fitted.
+import ./devices { Device, Zone }
+
+pub type Protocol = tcp | udp
+pub type PortNumber = Int where 1 <= it <= 65535, "Enter a port from 1 to 65535."
+
+// One device opening a connection to another. The replies count as part of it.
+pub data Connection { from: Device, to: Device, protocol: Protocol, port: PortNumber }
+
+// Whether allowing this connection lets `attempt` through. A port that's open to the internet is
+// open to every outside party, since they're on the internet too.
+pub fn Connection.covers(self, attempt: Connection) -> Bool {
+  @joins(attempt.from, attempt.to) and @protocol == attempt.protocol and @port == attempt.port
+}
+
+pub fn Connection.joins(self, from: Device, to: Device) -> Bool {
+  @to == to and (@from == from or (@from == :internet and from.is_outside))
+}
+
+pub data Service { name: Text, needs: List<Connection> }
+
+pub fn Service.joins(self, from: Device, to: Device) -> Bool {
+  @needs.any(need => need.joins(from, to))
+}
+
+pub fn Service.involves(self, device: Device) -> Bool {
+  @needs.any(need => need.from == device or need.to == device)
+}
+
+pub data Network { zones: Map<Device, Zone> = Map(), services: List<Service> = [] }
+
+// A device that hasn't been placed has a zone to itself, and so does every outside party.
+pub fn Network.zone_of(self, device: Device) -> Zone {
+  if device.is_outside { :own } else { @zones.get(device) else :own }
+}
+
+pub fn Network.share_zone(self, a: Device, b: Device) -> Bool {
+  zone = @zone_of(a)
+  zone != :own and zone == @zone_of(b)
+}
+
+// Whether `from` can open any connection to `to`, with no device in between.
+pub fn Network.joins(self, from: Device, to: Device) -> Bool {
+  @share_zone(from, to) or @services.any(service => service.joins(from, to))
+}
+
+pub fn Network.with_service(self, service: Service) -> Network {
+  if @services.has(service) { self } else { Network { ..self, services: @services + [service] } }
+}
+
+pub fn Network.without_service(self, service: Service) -> Network {
+  Network { ..self, services: @services.filter(other => other != service) }
+}
+
+pub fn Network.with_device(self, device: Device, zone: Zone) -> Network {
+  var changed = self
+  changed.zones[device] = zone
+  changed
+}
+
+pub fn tcp(from: Device, to: Device, port: PortNumber) -> Connection {
+  Connection { from, to, protocol: :tcp, port }
+}
+
+pub fn udp(from: Device, to: Device, port: PortNumber) -> Connection {
+  Connection { from, to, protocol: :udp, port }
+}

@@ -1,0 +1,87 @@
+// Finds how one device can get to another by hopping. It assumes the worst: whoever can connect to
+// a device, on any port, can take it over and carry on from there.
+import ./devices { Device }
+import ./network { Network }
+
+// A route lists the devices that it passes through, including both of its ends.
+pub spec fn is_route(network: Network, route: [Device], from: Device, to: Device) -> Bool {
+  route.size > 0
+    and route[0] == from
+    and route[route.size - 1] == to
+    and (every i in 1..route.size { network.joins(route[i - 1], route[i]) })
+}
+
+pub spec fn is_cut_off(network: Network, from: Device, to: Device) -> Bool {
+  every route: List<Device> { not is_route(network, route, from, to) }
+}
+
+// Returns a route with the fewest hops, by a breadth-first search.
+pub fn find_route(network: Network, from: Device, to: Device) -> List<Device>? {
+  claim if result is some(route) { is_route(network, route, from, to) }
+  claim (result is none) == is_cut_off(network, from, to)
+
+  var reached: List<Device> = [from]
+  var routes: List<List<Device>> = [[from]]
+  var done = 0
+  while done < reached.size {
+    invariant 0 <= done <= reached.size and reached.has(from)
+    invariant leads_to_each(network, routes, from, reached)
+    invariant every i in 0..done {
+      reached[i] != to and stays_within(network, reached[i], reached)
+    }
+
+    here = reached[done]
+    if here == to { return routes[done] }
+    for at, next in Device.all {
+      invariant every tried in Device.all[..at] {
+        if network.joins(here, tried) { reached.has(tried) }
+      }
+
+      if not reached.has(next) and network.joins(here, next) {
+        reached.push(next)
+        routes.push(routes[done] + [next])
+      }
+    }
+
+    done += 1
+  }
+
+  prove every route: List<Device> { not is_route(network, route, from, to) } by {
+    never_leaves(network, reached, route, from, to)
+  }
+
+  none
+}
+
+spec fn leads_to_each(
+  network: Network,
+  routes: [List<Device>],
+  from: Device,
+  ends: [Device],
+) -> Bool {
+  routes.size == ends.size
+    and (every i in 0..ends.size { is_route(network, routes[i], from, ends[i]) })
+}
+
+spec fn stays_within(network: Network, from: Device, group: [Device]) -> Bool {
+  every next: Device {
+    if network.joins(from, next) { group.has(next) }
+  }
+}
+
+// If no single hop leaves a group of devices, then no route does.
+proof fn never_leaves(
+  network: Network,
+  group: [Device],
+  route: [Device],
+  from: Device,
+  to: Device,
+) {
+  require group.has(from)
+  require every device in group { stays_within(network, device, group) }
+  claim if is_route(network, route, from, to) { group.has(to) }
+
+  if is_route(network, route, from, to) {
+    prove every i in 0..route.size { group.has(route[i]) }
+  }
+}

@@ -44,17 +44,39 @@ pub fn Network.joins(self, from: Device, to: Device) -> Bool {
   @share_zone(from, to) or @services.any(service => service.joins(from, to))
 }
 
-pub fn Network.with_service(self, service: Service) -> Network {
-  if @services.has(service) { self } else { Network { ..self, services: @services + [service] } }
+pub fn Network.with_service(take self, service: Service) -> Network {
+  claim every other: Service {
+    result.services.has(other) == (@services.has(other) or other == service)
+  }
+
+  claim identical(result.zones, @zones)
+
+  var changed = self
+  if not changed.services.has(service) { changed.services.push(service) }
+  changed
 }
 
-pub fn Network.without_service(self, service: Service) -> Network {
-  Network { ..self, services: @services.filter(other => other != service) }
+pub fn Network.without_service(take self, service: Service) -> Network {
+  claim every other: Service {
+    result.services.has(other) == (@services.has(other) and other != service)
+  }
+
+  claim identical(result.zones, @zones)
+
+  var changed = self
+  changed.services.retain(other => other != service)
+  changed
 }
 
-pub fn Network.with_device(self, device: Device, zone: Zone) -> Network {
+pub fn Network.with_device(take self, device: Device, zone: Zone) -> Network {
   var changed = self
   changed.zones[device] = zone
+  changed
+}
+
+pub fn Network.without_device(take self, device: Device) -> Network {
+  var changed = self
+  _ = changed.zones.swap_remove(device)
   changed
 }
 

@@ -1,0 +1,72 @@
+// A site's plan: its network, and the separations that the network has to keep.
+import ./changes { Change, after_changes }
+import ./network { Network }
+import ./separations { Breach, Separation, find_breach, keeps, keeps_all }
+
+// Other files can't write these fields, so no handler can make a plan that breaks the claims.
+pub type Plan {
+  pub readonly network: Network,
+  pub readonly in_force: List<Separation>,
+  pub readonly waiting: List<Separation>,
+}
+  // No route, however long, breaks a separation that's in force.
+  claim keeps_all(@network, @in_force)
+  // A separation waits only for as long as some route breaks it.
+  claim every separation in @waiting { not keeps(@network, separation) }
+
+// Puts in force the separations that the network keeps, and leaves the others waiting.
+pub fn Plan.new(take network: Network, separations: [Separation]) -> Plan {
+  claim identical(result.network, network)
+  claim every separation: Separation { result.has(separation) == separations.has(separation) }
+
+  in_force = separations.filter(separation => separation.holds_in(network))
+  waiting = separations.filter(separation => not separation.holds_in(network))
+  Plan { network, in_force, waiting }
+}
+
+pub fn Plan.has(self, separation: Separation) -> Bool {
+  @in_force.has(separation) or @waiting.has(separation)
+}
+
+// The forbidden route that these changes would open. They're available if there's none.
+pub fn Plan.breach_after(self, changes: [Change]) -> Breach? {
+  claim (result is none) == keeps_all(after_changes(@network, changes), @in_force)
+
+  find_breach(after_changes(@network, changes), @in_force)
+}
+
+// Makes all of the changes, or returns false and makes none. A waiting separation comes into force
+// once they've cut its last route.
+pub fn Plan.apply(edit self, changes: [Change]) -> Bool {
+  spec wanted = after_changes(old @network, changes)
+  claim result == keeps_all(wanted, old @in_force)
+  claim if result { identical(@network, wanted) } else { identical(self, old self) }
+  claim every separation in old @in_force { @in_force.has(separation) }
+  claim every separation: Separation { @has(separation) == (old self).has(separation) }
+
+  if @breach_after(changes) is not none { return false }
+  self = Plan(after_changes(@network, changes), @in_force + @waiting)
+  true
+}
+
+// Nothing is given up for a new separation. If the network breaks it, it waits.
+pub fn Plan.declare(edit self, separation: Separation) {
+  claim identical(@network, old @network)
+  claim @in_force.has(separation) == keeps(@network, separation)
+  claim every other: Separation {
+    @has(other) == ((old self).has(other) or other == separation)
+  }
+
+  if @has(separation) { return }
+  if separation.holds_in(@network) { @in_force.push(separation) } else { @waiting.push(separation) }
+}
+
+pub fn Plan.withdraw(edit self, separation: Separation) {
+  claim identical(@network, old @network)
+  claim every other: Separation {
+    @has(other) == ((old self).has(other) and other != separation)
+  }
+
+  @in_force.retain(other => other != separation)
+  @waiting.retain(other => other != separation)
+}

@@ -34,6 +34,12 @@ pub fn Network.zone_of(self, device: Device) -> Zone {
   if device.is_outside { :own } else { @zones.get(device) else :own }
 }
 
+pub fn Network.members(self, zone: Zone) -> List<Device> {
+  claim every device: Device { result.has(device) == (@zone_of(device) == zone) }
+
+  Device.all.filter(device => @zone_of(device) == zone)
+}
+
 pub fn Network.share_zone(self, a: Device, b: Device) -> Bool {
   zone = @zone_of(a)
   zone != :own and zone == @zone_of(b)

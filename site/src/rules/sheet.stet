@@ -1,0 +1,132 @@
+// The rule sheet, which is read from the top: the first rule that matches a connection decides it.
+import ./devices { Device, Zone }
+import ./lists { distinct }
+import ./network { Connection, Network, Service }
+import ./plan { Plan }
+import ./routes { is_route }
+import ./separations { Separation }
+
+pub type Rule =
+  | keep_apart(Separation)
+  | allow(Connection)
+  | allow_within(zone: Zone, members: List<Device>)
+  | block_the_rest
+
+pub fn Rule.matches(self, attempt: Connection) -> Bool {
+  match self {
+    :keep_apart(separation) => separation.from == attempt.from and separation.to == attempt.to
+    :allow(need) => need.covers(attempt)
+    :allow_within(_, members) => members.has(attempt.from) and members.has(attempt.to)
+    :block_the_rest => true
+  }
+}
+
+pub fn Rule.allows(self) -> Bool { self is :allow(_) | :allow_within(_, _) }
+
+// This is the bench. It sees the sheet and nothing else, and returns the deciding rule's position.
+pub fn first_match(sheet: [Rule], attempt: Connection) -> Size? {
+  claim if result is some(at) {
+    at < sheet.size
+      and sheet[at].matches(attempt)
+      and (every i in 0..at { not sheet[i].matches(attempt) })
+  } else {
+    every rule in sheet { not rule.matches(attempt) }
+  }
+
+  sheet.find_where(rule => rule.matches(attempt))
+}
+
+pub fn permits(sheet: [Rule], attempt: Connection) -> Bool {
+  first_match(sheet, attempt) is some(at) and sheet[at].allows()
+}
+
+// She chooses a connection by fitting a service that needs it, or by putting both ends in one zone.
+pub spec fn is_chosen(network: Network, attempt: Connection) -> Bool {
+  is_needed(network, attempt) or network.share_zone(attempt.from, attempt.to)
+}
+
+pub spec fn is_needed(network: Network, attempt: Connection) -> Bool {
+  any service in network.services {
+    any need in service.needs { need.covers(attempt) }
+  }
+}
+
+// The separations go first, so that an exception which someone adds below can't override them.
+pub fn write_sheet(plan: Plan) -> List<Rule> {
+  claim every attempt: Connection { permits(result, attempt) == is_chosen(plan.network, attempt) }
+  claim every attempt: Connection { first_match(result, attempt) is not none }
+
+  in_order(separation_rules(plan), allowing_rules(plan.network))
+}
+
+spec fn has_match(rules: [Rule], attempt: Connection) -> Bool {
+  any rule in rules { rule.matches(attempt) }
+}
+
+fn in_order(blocks: [Rule], allowances: [Rule]) -> List<Rule> {
+  proved require every rule in blocks { not rule.allows() }
+  proved require every rule in allowances { rule.allows() }
+  claim every attempt: Connection {
+    permits(result, attempt) == (not has_match(blocks, attempt) and has_match(allowances, attempt))
+  }
+
+  claim result.has(:block_the_rest)
+
+  blocks + allowances + [Rule.block_the_rest]
+}
+
+fn separation_rules(plan: Plan) -> List<Rule> {
+  claim every rule in result { not rule.allows() }
+  claim every attempt: Connection {
+    if has_match(result, attempt) { not is_chosen(plan.network, attempt) }
+  }
+
+  prove every apart in plan.in_force { not plan.network.joins(apart.from, apart.to) } by {
+    prove not is_route(plan.network, [apart.from, apart.to], apart.from, apart.to)
+  }
+
+  plan.in_force.map(separation => Rule.keep_apart(separation))
+}
+
+fn allowing_rules(network: Network) -> List<Rule> {
+  claim every rule in result { rule.allows() }
+  claim every attempt: Connection { has_match(result, attempt) == is_chosen(network, attempt) }
+
+  service_rules(network) + zone_rules(network)
+}
+
+// A connection gets one rule, however many services need it.
+fn service_rules(network: Network) -> List<Rule> {
+  claim every rule in result { rule.allows() }
+  claim every attempt: Connection { has_match(result, attempt) == is_needed(network, attempt) }
+
+  needs = distinct(network.services.flat_map(service => service.needs))
+  prove every service in network.services {
+    every need in service.needs { needs.has(need) }
+  }
+
+  rules = needs.map(need => Rule.allow(need))
+  prove every need in needs { rules.has(:allow(need)) }
+  rules
+}
+
+fn zone_rules(network: Network) -> List<Rule> {
+  claim every rule in result { rule.allows() }
+  claim every attempt: Connection {
+    has_match(result, attempt) == network.share_zone(attempt.from, attempt.to)
+  }
+
+  var rules = List<Rule>()
+  for at, zone in Zone.all {
+    invariant every attempt: Connection {
+      has_match(rules, attempt)
+        == (network.share_zone(attempt.from, attempt.to)
+          and Zone.all[..at].has(network.zone_of(attempt.from)))
+    }
+
+    members = network.members(zone)
+    if zone != :own and not members.is_empty() { rules.push(:allow_within(zone, members)) }
+  }
+
+  rules
+}

@@ -50,6 +50,10 @@ pub fn Network.joins(self, from: Device, to: Device) -> Bool {
   @share_zone(from, to) or @services.any(service => service.joins(from, to))
 }
 
+pub fn Network.services_joining(self, from: Device, to: Device) -> List<Service> {
+  @services.filter(service => service.joins(from, to))
+}
+
 pub fn Network.with_service(take self, service: Service) -> Network {
   claim every other: Service {
     result.services.has(other) == (@services.has(other) or other == service)

@@ -1,0 +1,110 @@
+// Works out what could be given up to get something that a separation stands in the way of.
+import ./changes { Change, after_changes }
+import ./devices { Device }
+import ./network { Network }
+import ./plan { Plan }
+import ./separations { Breach, Separation, find_breach, keeps_all }
+
+// What the installer is asking for.
+pub type Wish = change(Change) | separation(Separation)
+
+// The plan as it would be if a wish were simply granted, which may break its separations.
+pub data Draft { network: Network, separations: List<Separation>, wanted: List<Change> }
+
+pub fn Draft.new(plan: Plan, wish: Wish) -> Draft {
+  match wish {
+    :change(change) => Draft {
+      network: after_changes(plan.network, [change]),
+      separations: plan.in_force,
+      wanted: [change],
+    }
+    :separation(separation) => Draft {
+      network: plan.network,
+      separations: [separation],
+      wanted: [],
+    }
+  }
+}
+
+pub fn Draft.breach(self, concessions: [Change] = []) -> Breach? {
+  find_breach(after_changes(@network, concessions), @separations)
+}
+
+// Each concession gives up a service or moves a device to its own zone, so none can open a route.
+pub type Remedy = List<Change>
+
+spec fn is_mended(draft: Draft, remedy: [Change]) -> Bool {
+  keeps_all(after_changes(draft.network, remedy), draft.separations)
+}
+
+// Offers a remedy for each way of cutting the first forbidden route, with the gentlest first.
+pub fn Draft.remedies(self) -> List<Remedy> {
+  // A remedy cuts every forbidden route, and not just the one that's drawn.
+  claim every remedy in result { is_mended(self, remedy) }
+
+  var found = List<Remedy>()
+  for cut in @next_cuts([]) {
+    invariant every earlier in found { is_mended(self, earlier) }
+
+    remedy = @trimmed(@completed(cut) else continue)
+    is_new = not found.any(other => other.all(concession => remedy.has(concession)))
+    if is_new { found.push(remedy) }
+  }
+
+  found.sorted_by(remedy => cost(remedy))
+}
+
+// Losing a service costs more than any amount of rewiring.
+fn cost(concessions: [Change]) -> (Int, Int) {
+  (concessions.count(concession => concession is :give_up(_)), concessions.size)
+}
+
+// Goes on cutting until no forbidden route is left. It's none if some route can't be cut.
+fn Draft.completed(self, take start: Remedy) -> Remedy? {
+  claim if result is some(remedy) { is_mended(self, remedy) }
+
+  var concessions = start
+  while @breach(concessions) is not none {
+    cuts = @next_cuts(concessions)
+    concessions += try cuts.min_by(cut => (@breach(copy concessions + cut) is not none, cost(cut)))
+  }
+
+  concessions
+}
+
+// Drops each concession that the others have made needless.
+fn Draft.trimmed(self, remedy: Remedy) -> Remedy {
+  claim if is_mended(self, remedy) { is_mended(self, result) }
+
+  var needed = copy remedy
+  for concession in reverse remedy {
+    others = needed.filter(other => other != concession)
+    if @breach(others) is none { needed = others }
+  }
+
+  needed
+}
+
+// The ways to cut a forbidden route that's still open after these concessions.
+fn Draft.next_cuts(self, concessions: [Change]) -> List<Remedy> {
+  route = (@breach(concessions) else return []).route
+  network = after_changes(@network, concessions)
+  var cuts = List<Remedy>()
+  for i in 1..route.size { cuts.append(cuts_of_hop(network, route[i - 1], route[i])) }
+  cuts.filter(cut => not cut.any(concession => @wanted.any(change => undoes(concession, change))))
+}
+
+// A hop is only cut once every service across it has gone, and its ends are in different zones.
+pub fn cuts_of_hop(network: Network, from: Device, to: Device) -> List<Remedy> {
+  losses = network.services_joining(from, to).map(service => Change.give_up(service))
+  if not network.share_zone(from, to) { return [losses] }
+  [[Change.move(from, :own)] + losses, [Change.move(to, :own)] + losses]
+}
+
+fn undoes(concession: Change, wanted: Change) -> Bool {
+  match (concession, wanted) {
+    (:give_up(lost), :fit(service)) => lost == service
+    (:move(isolated, _), :move(moved, _)) => isolated == moved
+    else => false
+  }
+}

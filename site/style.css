@@ -22,4 +22,16 @@
   --blue: light-dark(#17559f, #8fc2ff);
 }
 
-body { background: var(--desk) }
+html, body { background: var(--desk) }
+
+/* A zone has the same color wherever it's shown. */
+.tint-guest { --tint: light-dark(#fbe29a, #6b5a22) }
+.tint-office { --tint: light-dark(#c3dbf2, #2a5a8c) }
+.tint-staff { --tint: light-dark(#f8cfdd, #743a55) }
+.tint-payments { --tint: light-dark(#c4e4bf, #2b6442) }
+.tint-security { --tint: light-dark(#dacdf0, #54458a) }
+.tint-building { --tint: light-dark(#f8cba6, #7c4a28) }
+.tint-own { --tint: light-dark(#e4e0d5, #47525f) }
+.tint-outside { --tint: var(--paper) }
+
+.drawing { display: block; width: 100%; height: auto }

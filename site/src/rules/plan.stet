@@ -24,6 +24,8 @@ pub fn Plan.new(take network: Network, separations: [Separation]) -> Plan {
   Plan { network, in_force, waiting }
 }
 
+pub fn Plan.separations(self) -> List<Separation> { @in_force + @waiting }
+
 pub fn Plan.has(self, separation: Separation) -> Bool {
   @in_force.has(separation) or @waiting.has(separation)
 }
@@ -45,7 +47,7 @@ pub fn Plan.apply(edit self, changes: [Change]) -> Bool {
   claim every separation: Separation { @has(separation) == (old self).has(separation) }
 
   if @breach_after(changes) is not none { return false }
-  self = Plan(after_changes(@network, changes), @in_force + @waiting)
+  self = Plan(after_changes(@network, changes), @separations())
   true
 }
 

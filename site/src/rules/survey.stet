@@ -1,0 +1,20 @@
+// Questions about a plan that the page asks in order to draw it.
+import ./devices { Device }
+import ./plan { Plan }
+import ./routes { find_route }
+
+// Whether a service or a separation names this device.
+pub fn is_in_use(plan: Plan, device: Device) -> Bool {
+  plan.network.services.any(service => service.involves(device))
+    or plan.separations().any(apart => apart.from == device or apart.to == device)
+}
+
+pub fn devices_in(plan: Plan) -> List<Device> {
+  Device.all.filter(device => plan.network.zones.has(device) or is_in_use(plan, device))
+}
+
+// The shortest route to each of the other devices that `from` can reach, with the nearest first.
+pub fn routes_from(plan: Plan, from: Device) -> List<List<Device>> {
+  others = devices_in(plan).filter(device => device != from)
+  others.filter_map(to => find_route(plan.network, from, to)).sorted_by(route => route.size)
+}

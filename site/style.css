@@ -35,3 +35,37 @@ html, body { background: var(--desk) }
 .tint-outside { --tint: var(--paper) }
 
 .drawing { display: block; width: 100%; height: auto }
+
+@media screen and (min-width: 1000px) {
+  .drawing { max-height: max(22rem, 100dvh - 21rem) }
+}
+
+/* These are the manual's house style, which every chapter shares. */
+h2, h3, p { margin: 0 }
+h2 { font: 700 1.5rem/1.15 var(--font-heading) }
+h3 { font: 700 .95rem/1.2 var(--font-heading); letter-spacing: .08em; text-transform: uppercase }
+.lead { color: var(--muted-foreground) }
+.nothing { padding: 1.25rem; border: 1px dashed var(--muted-foreground); color: var(--muted-foreground); text-align: center }
+
+.caption { display: flex; flex-wrap: wrap; align-items: center; gap: .5rem; padding-bottom: .6rem; border-bottom: 1.5px solid var(--line) }
+.caption h2 { flex: 1 1 14rem; overflow-wrap: anywhere }
+.caption h2 span { margin-right: .3rem; color: var(--red) }
+
+.entries { margin: 0; padding: 0; border: 1px solid var(--faint); outline: 0; background: var(--paper); list-style: none }
+.entries:not(:has(li)) { display: none }
+.entries > li { display: flex; align-items: center; gap: .65rem; margin: 0; padding: .55rem .7rem }
+.entries > li + li { border-top: 1px solid var(--faint) }
+.entries > li > * { flex: none }
+.entries > li > div { flex: 1; min-width: 0; line-height: 1.3; overflow-wrap: anywhere }
+.entries small { display: block; margin-top: .1rem; color: var(--muted-foreground) }
+
+.box { display: grid; gap: .7rem; max-width: none; padding: .9rem; border: 1px solid var(--faint); background: var(--paper) }
+.box footer { display: flex; flex-wrap: nowrap; align-items: center; justify-content: space-between; gap: .75rem; margin: 0 }
+.box footer p { font-size: .85rem; line-height: 1.3 }
+.box footer button { flex: none }
+.pair { display: grid; grid-template-columns: repeat(2, minmax(0, 1fr)); align-items: start; gap: .7rem }
+.pair :is(select, input) { width: 100%; min-width: 0 }
+
+.swatch { display: flex; align-items: center; gap: .4rem; margin: 0 }
+.swatch::before { content: ""; width: 1.1rem; height: .7rem; border: 1px solid var(--line); background: var(--tint); transform: skewX(-25deg) }
+.swatch.tint-outside::before { border-style: dashed }

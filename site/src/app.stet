@@ -1,6 +1,34 @@
-import ./drawing/arrangement { Arrangement }
-import ./rules/samples
+// The manual's frame: its cover band, its chapters, and the figure beside them.
+import icons { Icon }
+import widgets/tabs
+import widgets/tooltips
+import ./chapters/keep_apart { SeparationsChapter }
+import ./figures/overview { Overview }
+import ./manual { Chapter }
 
 view Page() {
-  <main><Arrangement plan={samples.hotel.plan}/></main>
+  <div class="manual">
+    <header class="cover">
+      <h1><Icon name={icons.brick_wall}/>"Small Site Firewall Manual"</h1>
+    </header>
+    <tabs.Tabs
+      id="chapters"
+      class="chapters"
+      aria-label="Chapters"
+      items={Chapter.all}
+      selected={manual.chapter}
+      on.select={manual.turn_to(value)}
+    >
+      view label(chapter) {
+        <b aria-hidden="true">{Int(chapter) + 1}</b>{chapter.title}
+      }
+    </tabs.Tabs>
+    <main>
+      <tabs.Panel id="chapters" class="spread" key={manual.chapter}>
+        <section class="instructions"><SeparationsChapter/></section>
+        <section class="figure" id="figure" tabindex="-1" aria-label="Figure"><Overview/></section>
+      </tabs.Panel>
+    </main>
+    <tooltips.Tooltips/>
+  </div>
 }

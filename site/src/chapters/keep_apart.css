@@ -1,0 +1,3 @@
+.separation > :global(svg) { color: var(--green); font-size: 1.35rem }
+.separation.waiting { background: color-mix(in srgb, var(--yellow) 18%, var(--paper)) }
+.separation.waiting > :global(svg), .separation.waiting small { color: var(--red) }

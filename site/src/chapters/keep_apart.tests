@@ -1,0 +1,34 @@
+import test_tabs { css, open_tab }
+
+with test_tabs
+
+test "a separation that nothing breaks takes effect at once, and can't be declared twice" {
+  tab = open_tab("/")
+  expect tab.texts(css("#outlook")) == ["No route exists today, so it takes effect at once."]
+  tab.click("Declare")
+  expect tab.texts(css(".separation strong")) == [
+    "Guests must never reach the payment terminals",
+    "The camera vendor must never reach the door locks",
+    "The internet must never reach the cameras",
+    "Guests must never reach the office PC",
+  ]
+  expect tab.texts(css(".separation small")).all(state => state == "In force")
+  expect tab.is_disabled("Declare")
+}
+
+test "a device can't be kept apart from itself" {
+  tab = open_tab("/")
+  tab.type("Never reach", "Guests")
+  expect tab.is_visible("Choose two different devices.") and tab.is_disabled("Declare")
+}
+
+test "a separation that a route breaks waits, and can be withdrawn" {
+  tab = open_tab("/")
+  tab.type("Starting from", "Cameras")
+  expect tab.has_text(css("#outlook"), "A route exists today")
+  tab.click("Declare")
+  expect tab.texts(css(".separation.waiting strong"))
+    == ["The cameras must never reach the office PC"]
+  tab.click("Withdraw: The cameras must never reach the office PC")
+  expect tab.count(css(".separation")) == 3 and tab.count(css(".separation.waiting")) == 0
+}

@@ -1,0 +1,16 @@
+// The sentences that more than one part of the page uses.
+import ./rules/separations { Separation }
+
+pub fn capitalized(sentence: Str) -> Text { sentence[..1].upper_ascii() + sentence[1..] }
+
+pub fn separation_title(separation: Separation) -> Text {
+  "{capitalized(separation.from.noun)} must never reach {separation.to.noun}"
+}
+
+// Joins words as a sentence would: "a, b and c".
+pub fn listed(words: [Text]) -> Text {
+  if words.size < 2 { return words.join("") }
+  "{words[..words.size - 1].join(", ")} and {words[words.size - 1]}"
+}
+
+expect listed([]) == "" and listed(["a"]) == "a" and listed(["a", "b", "c"]) == "a, b and c"

@@ -1,8 +1,10 @@
 // The manual's frame: its cover band, its chapters, and the figure beside them.
 import icons { Icon }
 import widgets/tabs
+import widgets/toasts
 import widgets/tooltips
 import ./chapters/keep_apart { SeparationsChapter }
+import ./chapters/services { ServicesChapter }
 import ./figures/overview { Overview }
 import ./manual { Chapter }
 
@@ -25,10 +27,16 @@ view Page() {
     </tabs.Tabs>
     <main>
       <tabs.Panel id="chapters" class="spread" key={manual.chapter}>
-        <section class="instructions"><SeparationsChapter/></section>
+        <section class="instructions">
+          match manual.chapter {
+            :separations => <SeparationsChapter/>
+            :services => <ServicesChapter/>
+          }
+        </section>
         <section class="figure" id="figure" tabindex="-1" aria-label="Figure"><Overview/></section>
       </tabs.Panel>
     </main>
+    <toasts.ToastList/>
     <tooltips.Tooltips/>
   </div>
 }

@@ -2,6 +2,7 @@
 
 pub table Chapter | title: Str {
   separations     | "Separations"
+  services        | "Services"
 }
 
 pub var chapter = Chapter.separations

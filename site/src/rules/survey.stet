@@ -1,7 +1,10 @@
 // Questions about a plan that the page asks in order to draw it.
+import ./catalog
 import ./devices { Device }
+import ./network { Connection, Service }
 import ./plan { Plan }
 import ./routes { find_route }
+import ./separations { Breach }
 
 // Whether a service or a separation names this device.
 pub fn is_in_use(plan: Plan, device: Device) -> Bool {
@@ -17,4 +20,18 @@ pub fn devices_in(plan: Plan) -> List<Device> {
 pub fn routes_from(plan: Plan, from: Device) -> List<List<Device>> {
   others = devices_in(plan).filter(device => device != from)
   others.filter_map(to => find_route(plan.network, from, to)).sorted_by(route => route.size)
+}
+
+// The parts that would complete a forbidden route, each with that route.
+pub fn ruled_out(plan: Plan) -> Map<Service, Breach> {
+  var found = Map<Service, Breach>()
+  for part in catalog.parts {
+    if plan.breach_after([:fit(part.service)]) is some(breach) { found[part.service] = breach }
+  }
+
+  found
+}
+
+pub fn services_needing(plan: Plan, need: Connection) -> List<Service> {
+  plan.network.services.filter(service => service.needs.has(need))
 }

@@ -36,6 +36,9 @@ html, body { background: var(--desk) }
 
 .drawing { display: block; width: 100%; height: auto }
 
+/* A route runs down to the right, so the zoom buttons go in the free corner above it. */
+.zoom :has(> button) { inset: 0 0 auto auto }
+
 @media screen and (min-width: 1000px) {
   .drawing { max-height: max(22rem, 100dvh - 21rem) }
 }
@@ -57,6 +60,7 @@ h3 { font: 700 .95rem/1.2 var(--font-heading); letter-spacing: .08em; text-trans
 .entries > li + li { border-top: 1px solid var(--faint) }
 .entries > li > * { flex: none }
 .entries > li > div { flex: 1; min-width: 0; line-height: 1.3; overflow-wrap: anywhere }
+.entries > .shown { box-shadow: inset 0 0 0 2px var(--line) }
 .entries small { display: block; margin-top: .1rem; color: var(--muted-foreground) }
 
 .box { display: grid; gap: .7rem; max-width: none; padding: .9rem; border: 1px solid var(--faint); background: var(--paper) }

@@ -5,6 +5,7 @@ import widgets/toasts
 import widgets/tooltips
 import ./chapters/keep_apart { SeparationsChapter }
 import ./chapters/services { ServicesChapter }
+import ./figures/conflict { Conflict }
 import ./figures/overview { Overview }
 import ./manual { Chapter }
 
@@ -33,7 +34,13 @@ view Page() {
             :services => <ServicesChapter/>
           }
         </section>
-        <section class="figure" id="figure" tabindex="-1" aria-label="Figure"><Overview/></section>
+        <section class="figure" id="figure" tabindex="-1" aria-label="Figure">
+          if manual.subject is :wish(wish) and manual.breach is some(breach) {
+            <Conflict wish={wish} breach={breach}/>
+          } else {
+            <Overview/>
+          }
+        </section>
       </tabs.Panel>
     </main>
     <toasts.ToastList/>

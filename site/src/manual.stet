@@ -1,10 +1,50 @@
 // Where the reader is in the manual. None of this is saved.
+import ./job
+import ./rules/changes { Change }
+import ./rules/remedies { Draft, Wish }
+import ./rules/separations { Separation }
 
 pub table Chapter | title: Str {
   separations     | "Separations"
   services        | "Services"
 }
 
+// What the figure is about.
+pub type Subject = whole_site | wish(Wish)
+
 pub var chapter = Chapter.separations
+pub var subject = Subject.whole_site
+
+// This follows the plan, so the figure never shows a route that has since been cut.
+pub live breach = if @subject is :wish(wish) { Draft(job.plan, wish).breach() } else { none }
 
 pub fn turn_to(next: Chapter) { @chapter = next }
+
+pub fn show(next: Subject) {
+  @subject = next
+  Window.focus("figure")
+  Window.scroll_to("figure")
+}
+
+// Makes the change if it's available, and otherwise shows why it isn't.
+pub fn request(change: Change) {
+  if not job.apply([change]) { show(:wish(:change(change))) }
+}
+
+pub fn declare(separation: Separation) {
+  job.declare(separation)
+  if job.plan.waiting.has(separation) { show(:wish(:separation(separation))) }
+}
+
+live is_wish_settled = match @subject {
+  :wish(:separation(separation)) => not job.plan.waiting.has(separation)
+  :wish(:change(_)) => @breach is none
+  else => false
+}
+
+// A wish that's settled is forgotten, or a later change could bring its figure back unasked.
+task forget_settled_wish {
+  run while @is_wish_settled
+
+  @subject = :whole_site
+}

@@ -1,4 +1,6 @@
 // The sentences that more than one part of the page uses.
+import ./rules/changes { Change }
+import ./rules/network { Connection }
 import ./rules/separations { Separation }
 
 pub fn capitalized(sentence: Str) -> Text { sentence[..1].upper_ascii() + sentence[1..] }
@@ -14,3 +16,17 @@ pub fn listed(words: [Text]) -> Text {
 }
 
 expect listed([]) == "" and listed(["a"]) == "a" and listed(["a", "b", "c"]) == "a, b and c"
+
+pub fn port_of(connection: Connection) -> Text { "{connection.protocol.name}/{connection.port}" }
+
+// What a change does, as an order: "give the printer its own zone".
+pub fn change_order(change: Change) -> Text {
+  match change {
+    :fit(service) => "fit “{service.name}”"
+    :give_up(service) => "give up “{service.name}”"
+    :move(device, :own) =>
+      "give {device.noun} {if device.is_plural { "their" } else { "its" }} own zone"
+    :move(device, zone) => "move {device.noun} to the {zone.label}"
+    :unplug(device) => "unplug {device.noun}"
+  }
+}

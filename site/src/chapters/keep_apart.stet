@@ -1,6 +1,7 @@
 // Chapter 1, where separations are declared.
 import icons { Icon }
 import ../job
+import ../manual
 import ../rules/devices { Device }
 import ../rules/separations { Separation }
 import ../wording { separation_title }
@@ -35,6 +36,15 @@ view SeparationRow(separation: Separation) {
         if @is_waiting { "Waiting, and not yet in force" } else { "In force" }
       </small>
     </div>
+    if @is_waiting {
+      <button
+        class="small"
+        aria-label="Resolve: {@title}"
+        on.click={manual.show(:wish(:separation(separation)))}
+      >
+        "Resolve"
+      </button>
+    }
     <button
       class="ghost icon small"
       aria-label="Withdraw: {@title}"
@@ -52,7 +62,7 @@ view NewSeparation() {
   live separation = Separation { from: @from, to: @to }
   live is_declared = job.plan.has(@separation)
 
-  <form class="box" on.submit={job.declare(@separation)}>
+  <form class="box" on.submit={manual.declare(@separation)}>
     <h3>"Add a separation"</h3>
     <div class="pair">
       <DeviceField label="Starting from" device={edit @from}/>

@@ -1,6 +1,7 @@
 // Chapter 2, the parts catalog.
 import icons { Icon }
 import ../job
+import ../manual
 import ../rules/catalog { Section }
 import ../rules/network { Service }
 
@@ -41,7 +42,10 @@ view ServiceRow(service: Service, purpose: Str) {
     :available
   }
 
-  <li class="service {@standing.name}">
+  <li
+    class="service {@standing.name}"
+    class.shown={manual.subject == :wish(:change(:fit(service)))}
+  >
     <Icon name={icon_for(@standing)}/>
     <div>
       <strong>{service.name}</strong>
@@ -55,8 +59,9 @@ view ServiceRow(service: Service, purpose: Str) {
     <button
       class="small"
       aria-label="{@standing.verb} {service.name}"
-      on.click={_ =
-        job.apply([if @standing == :fitted { :give_up(service) } else { :fit(service) }])}
+      on.click={manual.request(
+        if @standing == :fitted { :give_up(service) } else { :fit(service) }
+      )}
     >
       {@standing.verb}
     </button>

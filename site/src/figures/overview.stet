@@ -14,7 +14,7 @@ pub view Overview() {
       "Nothing to draw yet. Declare a separation or fit a service, and its devices appear here."
     </p>
   } else {
-    <Zoomable label="General arrangement"><Arrangement plan={job.plan}/></Zoomable>
+    <Zoomable class="zoom" label="General arrangement"><Arrangement plan={job.plan}/></Zoomable>
     <ul class="legend" aria-label="Key to the plates">
       for ground in @grounds key ground.label() {
         <li class="swatch {ground.tint()}">{ground.label()}</li>

@@ -36,7 +36,7 @@ view Page() {
         </section>
         <section class="figure" id="figure" tabindex="-1" aria-label="Figure">
           if manual.subject is :wish(wish) and manual.breach is some(breach) {
-            <Conflict wish={wish} breach={breach}/>
+            <Conflict key={wish} wish={wish} breach={breach}/>
           } else {
             <Overview/>
           }

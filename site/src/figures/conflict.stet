@@ -6,11 +6,13 @@ import ../job
 import ../manual
 import ../rules/hops { Hop, hops_of }
 import ../rules/network { Service }
-import ../rules/remedies { Draft, Wish }
+import ../rules/remedies { Draft, Remedy, Wish }
 import ../rules/separations { Breach }
 import ../wording { change_order, listed, port_of }
+import ./choices { Remedies }
 
 pub view Conflict(wish: Wish, breach: Breach) {
+  var preview: Remedy = []
   live draft = Draft(job.plan, wish)
   live hops = hops_of(breach.route, @draft.network, job.plan.network)
 
@@ -22,7 +24,12 @@ pub view Conflict(wish: Wish, breach: Breach) {
   </header>
   <p id="finding">{finding(wish, breach)}</p>
   <Zoomable class="zoom" label="Exploded view of the route" key={breach.route}>
-    <Exploded network={@draft.network} route={breach.route} hops={@hops} cut={[]}/>
+    <Exploded
+      network={@draft.network}
+      route={breach.route}
+      hops={@hops}
+      cut={@draft.hops_cut_by(@preview)}
+    />
   </Zoomable>
   <div class="notes">
     <section>
@@ -31,6 +38,7 @@ pub view Conflict(wish: Wish, breach: Breach) {
         for i, hop in @hops key i { <Callout hop={hop}/> }
       </ol>
     </section>
+    <section><Remedies draft={@draft} preview={edit @preview}/></section>
   </div>
 }
 

@@ -1,6 +1,7 @@
 // Works out what could be given up to get something that a separation stands in the way of.
 import ./changes { Change, after_changes }
 import ./devices { Device }
+import ./lists { distinct }
 import ./network { Network }
 import ./plan { Plan }
 import ./separations { Breach, Separation, find_breach, keeps_all }
@@ -54,6 +55,18 @@ pub fn Draft.remedies(self) -> List<Remedy> {
   found.sorted_by(remedy => cost(remedy))
 }
 
+// The ways to cut the first forbidden route that leave another one open.
+pub fn Draft.partial_cuts(self) -> List<Remedy> {
+  distinct(@next_cuts([])).filter(cut => @breach(cut) is not none)
+}
+
+// The positions of the hops, in the first forbidden route, that these concessions close.
+pub fn Draft.hops_cut_by(self, concessions: [Change]) -> List<Int> {
+  route = (@breach() else return []).route
+  network = after_changes(@network, concessions)
+  List.filled_by(route.size - 1, i => Int(i)).filter(i => not network.joins(route[i], route[i + 1]))
+}
+
 // Losing a service costs more than any amount of rewiring.
 fn cost(concessions: [Change]) -> (Int, Int) {
   (concessions.count(concession => concession is :give_up(_)), concessions.size)
@@ -95,7 +108,7 @@ fn Draft.next_cuts(self, concessions: [Change]) -> List<Remedy> {
 }
 
 // A hop is only cut once every service across it has gone, and its ends are in different zones.
-pub fn cuts_of_hop(network: Network, from: Device, to: Device) -> List<Remedy> {
+fn cuts_of_hop(network: Network, from: Device, to: Device) -> List<Remedy> {
   losses = network.services_joining(from, to).map(service => Change.give_up(service))
   if not network.share_zone(from, to) { return [losses] }
   [[Change.move(from, :own)] + losses, [Change.move(to, :own)] + losses]

@@ -1,0 +1,103 @@
+// The remedies that are offered under the exploded view.
+import icons { Icon }
+import ../job
+import ../manual
+import ../rules/catalog { alternative_to }
+import ../rules/changes { Change }
+import ../rules/network { Service }
+import ../rules/remedies { Draft, Remedy }
+import ../wording { capitalized, change_order, listed }
+
+// `preview` is set to the remedy that has the pointer or the focus.
+pub view Remedies(draft: Draft, edit preview: Remedy) {
+  live offered = draft.remedies()
+
+  // A waiting separation can also be settled piecemeal, in ways that no remedy offers.
+  live first_steps = if draft.wanted.is_empty() { draft.partial_cuts() } else { [] }
+
+  <h3>"Remedies"</h3>
+  if @offered.is_empty() {
+    <p>"It crosses a separation all by itself, so nothing else that you give up would help."</p>
+  }
+  for remedy in @offered key order_for(remedy) {
+    <RemedyButton
+      draft={draft}
+      remedy={remedy}
+      outcome={outcome_of(draft.wanted)}
+      preview={edit @preview}
+    />
+  }
+  if available_alternative(draft.wanted) is some(service) {
+    <Choice
+      icon={icons.replace}
+      title="Fit “{service.name}” instead"
+      detail="Does much the same job, and opens no forbidden route."
+      on.choose={
+        manual.request(:fit(service))
+        manual.show(:whole_site)
+      }
+    />
+  }
+  if not @first_steps.is_empty() { <h3>"Or cut one route at a time"</h3> }
+  for step in @first_steps key order_for(step) {
+    <RemedyButton
+      draft={draft}
+      remedy={step}
+      outcome="shows the next route"
+      preview={edit @preview}
+    />
+  }
+}
+
+view RemedyButton(draft: Draft, remedy: Remedy, outcome: Str, edit preview: Remedy) {
+  live hops = draft.hops_cut_by(remedy).map(position => "hop {position + 1}")
+
+  <Choice
+    icon={
+      if remedy.any(concession => concession is :give_up(_)) {
+        icons.scissors
+      } else {
+        icons.wrench
+      }
+    }
+    title={order_for(remedy)}
+    detail="Cuts {listed(@hops)}, then {outcome}."
+    on.pointerenter={@preview = remedy}
+    on.focus={@preview = remedy}
+    on.pointerleave={@preview = []}
+    on.blur={@preview = []}
+    on.choose={
+      @preview = []
+      _ = job.apply(draft.wanted + remedy)
+    }
+  />
+}
+
+// The second half of a double click is ignored, since another choice may be under it by then.
+view Choice(icon: icons.Drawing, title: Str, detail: Str, on.choose, ...button) {
+  <button
+    class="plain choice"
+    aria-label={title}
+    on.click={if event.click_count < 2 { on.choose() }}
+    ...
+  >
+    <Icon name={icon}/>
+    <span><strong>{title}</strong><small>{detail}</small></span>
+  </button>
+}
+
+fn order_for(remedy: [Change]) -> Text { capitalized(listed(remedy.map(change_order))) }
+
+fn outcome_of(wanted: [Change]) -> Text {
+  match wanted {
+    [] => "puts the separation in force"
+    [:fit(_)] => "fits the service"
+    else => "makes the move"
+  }
+}
+
+fn available_alternative(wanted: [Change]) -> Service? {
+  [:fit(service)] = wanted else return none
+  other = try alternative_to(service)
+  if job.unavailable.has(other) or job.plan.network.services.has(other) { none } else { other }
+}

@@ -5,6 +5,7 @@ import widgets/toasts
 import widgets/tooltips
 import ./chapters/keep_apart { SeparationsChapter }
 import ./chapters/services { ServicesChapter }
+import ./chapters/zones { ZonesChapter }
 import ./figures/conflict { Conflict }
 import ./figures/overview { Overview }
 import ./manual { Chapter }
@@ -32,6 +33,7 @@ view Page() {
           match manual.chapter {
             :separations => <SeparationsChapter/>
             :services => <ServicesChapter/>
+            :zones => <ZonesChapter/>
           }
         </section>
         <section class="figure" id="figure" tabindex="-1" aria-label="Figure">

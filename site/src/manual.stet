@@ -7,6 +7,7 @@ import ./rules/separations { Separation }
 pub table Chapter | title: Str {
   separations     | "Separations"
   services        | "Services"
+  zones           | "Zones"
 }
 
 // What the figure is about.

@@ -1,4 +1,4 @@
-// Draws models inside an <svg>.
+// Draws the devices' models.
 import icons { Icon }
 import ../rules/devices { Device }
 import ./models { model_of }
@@ -14,6 +14,12 @@ pub view Illustration(device: Device, at: Point, scale: F64) {
       </g>
     }
   </g>
+}
+
+pub view Thumbnail(device: Device, size: Int = 54) {
+  <svg viewBox="-42 -62 84 84" width={size} height={size} aria-hidden="true">
+    <Illustration device={device} at={Point { x: 0.0, y: 0.0 }} scale={1.0}/>
+  </svg>
 }
 
 pub view Faces(faces: [Face]) {

@@ -1,0 +1,37 @@
+import test_tabs { css, open_tab, role }
+
+with test_tabs
+
+test "a zone that would complete a route is unavailable, and choosing it shows why" {
+  tab = open_tab("/")
+  tab.click("Zones")
+  tab.click("Zone for the TV screens")
+  expect tab.count(css(".refusal")) == 0
+  tab.press("escape")
+  tab.click("Zone for guests")
+  expect tab.texts(role(:option)).filter(option => option.contains("Unavailable")) == [
+    "Office zone Unavailable: see why",
+    "Payments zone Unavailable: see why",
+    "Security zone Unavailable: see why",
+  ]
+  tab.click(role(:option, "Office zone Unavailable: see why"))
+  expect tab.has_text("Zone for guests", "Guest zone")
+  expect tab.texts(css(".callouts p"))[0]
+    == "Both would be in the Office zone, with no firewall between them."
+  tab.click("Give the front desk its own zone")
+  expect tab.has_text("Zone for guests", "Office zone")
+  expect tab.has_text("Zone for the front desk", "Own zone")
+}
+
+test "a device can be added and taken off again, unless something uses it" {
+  tab = open_tab("/")
+  tab.click("Zones")
+  tab.click("Zone for the till")
+  tab.click(role(:option, "Payments zone"))
+  expect tab.count(css(".seat")) == 15
+  tab.click("Zone for the till")
+  tab.click(role(:option, "Not on site"))
+  expect tab.count(css(".seat")) == 14
+  tab.click("Zone for the printer")
+  expect tab.is_disabled(role(:option, "Not on site (in use)"))
+}

@@ -22,7 +22,9 @@
   --blue: light-dark(#17559f, #8fc2ff);
 }
 
-html, body { background: var(--desk) }
+@media screen {
+  html, body { background: var(--desk) }
+}
 
 /* A zone has the same color wherever it's shown. */
 .tint-guest { --tint: light-dark(#fbe29a, #6b5a22) }

@@ -32,3 +32,9 @@ main { min-height: 0; padding: 0 }
   b { display: none }
   .cover, .instructions, .figure { padding-inline: .75rem }
 }
+
+@media print {
+  .cover, .chapters, .instructions, .figure :global(.caption button) { display: none }
+  .spread, .figure { display: block; margin: 0; padding: 0; border: 0; background: none }
+  .figure > :global(*) { margin-bottom: .6rem }
+}

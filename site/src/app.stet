@@ -4,6 +4,7 @@ import widgets/tabs
 import widgets/toasts
 import widgets/tooltips
 import ./chapters/keep_apart { SeparationsChapter }
+import ./chapters/rule_sheet { RuleSheet }
 import ./chapters/services { ServicesChapter }
 import ./chapters/zones { ZonesChapter }
 import ./figures/conflict { Conflict }
@@ -34,10 +35,13 @@ view Page() {
             :separations => <SeparationsChapter/>
             :services => <ServicesChapter/>
             :zones => <ZonesChapter/>
+            :sheet => <h2>"Check the result"</h2>
           }
         </section>
         <section class="figure" id="figure" tabindex="-1" aria-label="Figure">
-          if manual.subject is :wish(wish) and manual.breach is some(breach) {
+          if manual.chapter == :sheet {
+            <RuleSheet/>
+          } else if manual.subject is :wish(wish) and manual.breach is some(breach) {
             <Conflict key={wish} wish={wish} breach={breach}/>
           } else {
             <Overview/>

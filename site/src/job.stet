@@ -1,6 +1,7 @@
 // The site that's being worked on. Other files can only change it through the functions here.
 import widgets/toasts
 import ./news { side_effects }
+import ./notation { lines_of }
 import ./rules/changes { Change }
 import ./rules/samples
 import ./rules/separations { Separation }
@@ -9,6 +10,7 @@ import ./rules/survey { ruled_out }
 pub var current = samples.hotel
 pub live plan = @current.plan
 pub live unavailable = ruled_out(@plan)
+pub live lines = lines_of(@plan)
 
 pub fn declare(separation: Separation) { @current.plan.declare(separation) }
 

@@ -8,6 +8,7 @@ pub table Chapter | title: Str {
   separations     | "Separations"
   services        | "Services"
   zones           | "Zones"
+  sheet           | "Sheet and bench"
 }
 
 // What the figure is about.

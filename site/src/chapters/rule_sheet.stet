@@ -1,0 +1,59 @@
+// Chapter 4's right-hand page, which is the rule sheet itself.
+import browser
+import icons { Icon }
+import extra/data_table
+import widgets/toasts
+import ../job
+import ../notation { how_to_read, sheet_text, warning_about, zone_lines }
+
+const columns = [
+  data_table.column("number", "No.", sortable: false, cell_class: "card-top"),
+  data_table.column("verdict", "Action", sortable: false, cell_class: "card-top"),
+  data_table.column("from", "From", sortable: false),
+  data_table.column("to", "To", sortable: false),
+  data_table.column("traffic", "Traffic", sortable: false),
+  data_table.column("note", "Why", sortable: false, cell_class: "wrap"),
+]
+
+pub view RuleSheet() {
+  <header class="caption">
+    <h2><span>"Rule sheet"</span>" {job.current.name}"</h2>
+    <button class="small" on.click={copy_sheet()}><Icon name={icons.copy_icon}/>"Copy"</button>
+    <button class="small" on.click={Files.download(File([current_text()], "firewall-rules.txt"))}>
+      <Icon name={icons.download}/>"Download"
+    </button>
+    <button class="small" on.click={Window.print()}><Icon name={icons.printer}/>"Print"</button>
+  </header>
+  for warning in job.plan.waiting.map(warning_about) { <p class="alert danger">{warning}</p> }
+  <ul class="zone-lines" aria-label="Zones">
+    for line in zone_lines(job.plan) { <li>{line}</li> }
+  </ul>
+  <p class="muted">{how_to_read}</p>
+  <Rules/>
+}
+
+view Rules() {
+  live table = data_table.table(job.lines, line => "{line.number}", columns, is_paged: false)
+
+  <data_table.Table table={@table} label="Rules" class="rules">
+    view cell(line, field) {
+      match field {
+        "note" => <span class="note">{line.note}</span>
+        "verdict" => <b class="term" class.allow={line.verdict == "ALLOW"}>{line.verdict}</b>
+        else => <span class="term">{@table.cell_text(line, field)}</span>
+      }
+    }
+  </data_table.Table>
+}
+
+fn current_text() -> Text { sheet_text(job.current.name, job.plan) }
+
+action copy_sheet() {
+  skip if running
+
+  if await Clipboard.write(current_text()) {
+    toasts.show("The rule sheet is copied.", kind: :success)
+  } else {
+    toasts.show("This browser wouldn't copy it. Try Download instead.", kind: :error)
+  }
+}

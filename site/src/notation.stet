@@ -1,0 +1,82 @@
+// Puts the rule sheet into plain notation, for the screen and for a text file.
+import fields
+import ./rules/devices { Device, Zone }
+import ./rules/network { Connection }
+import ./rules/plan { Plan }
+import ./rules/separations { Separation }
+import ./rules/sheet { Rule, write_sheet }
+import ./rules/survey { devices_in, services_needing }
+import ./wording { listed, port_of, separation_title }
+
+pub data Line { number: Int, verdict: Text, from: Text, to: Text, traffic: Text, note: Text }
+pub Line is fields.Fields
+
+pub fn lines_of(plan: Plan) -> List<Line> {
+  var lines = List<Line>()
+  for i, rule in write_sheet(plan) {
+    (from, to, traffic) = columns_of(rule)
+    verdict = if rule.allows() { "ALLOW" } else { "BLOCK" }
+    lines.push(Line { number: i + 1, verdict, from, to, traffic, note: note_on(rule, plan) })
+  }
+
+  lines
+}
+
+fn columns_of(rule: Rule) -> (Text, Text, Text) {
+  match rule {
+    :keep_apart(apart) => (token(apart.from.label), token(apart.to.label), "any")
+    :allow(need) => (source_of(need), token(need.to.label), port_of(need))
+    :allow_within(zone, _) => (token(zone.label), token(zone.label), "any")
+    :block_the_rest => ("any", "any", "any")
+  }
+}
+
+fn source_of(need: Connection) -> Text {
+  if need.from == :internet { "any-outside" } else { token(need.from.label) }
+}
+
+fn token(label: Str) -> Text { label.lower_ascii().replace(" ", "-") }
+
+fn note_on(rule: Rule, plan: Plan) -> Text {
+  match rule {
+    :keep_apart(apart) => "{separation_title(apart)}."
+    :allow(need) => "For {listed(services_needing(plan, need).map(service => service.name))}."
+    :allow_within(_, _) => "Inside one zone, so it never meets the firewall."
+    :block_the_rest => "Everything that wasn't chosen."
+  }
+}
+
+// The wiring that the rules depend on, with a line for each zone.
+pub fn zone_lines(plan: Plan) -> List<Text> {
+  on_site = devices_in(plan).filter(device => not device.is_outside)
+  Zone.all.flat_map(
+    zone => definitions(zone, on_site.filter(device => plan.network.zone_of(device) == zone))
+  )
+}
+
+fn definitions(zone: Zone, members: [Device]) -> List<Text> {
+  names = members.map(device => token(device.label))
+  if zone == :own { return names.map(name => "ZONE {name}-alone = {name}") }
+  if names.is_empty() { [] } else { ["ZONE {token(zone.label)} = {names.join(", ")}"] }
+}
+
+pub fn warning_about(waiting: Separation) -> Text {
+  "NOT IN FORCE: {separation_title(waiting)}. These rules still leave a route open."
+}
+
+pub const how_to_read =
+  "The first rule that matches decides. Replies to an allowed connection are allowed."
+
+pub fn sheet_text(name: Str, plan: Plan) -> Text {
+  heading = ["Firewall rules for {name}", how_to_read] + plan.waiting.map(warning_about)
+  paragraphs = [heading.map(line => comment(line)), zone_lines(plan), lines_of(plan).map(rule_text)]
+  paragraphs.filter(lines => not lines.is_empty()).map(lines => "{lines.join("\n")}\n").join("\n")
+}
+
+fn rule_text(line: Line) -> Text {
+  route = "{line.from.pad_end(17)} -> {line.to.pad_end(17)}"
+  "{line.number.zero_pad(2)} {line.verdict} {route} {line.traffic.pad_end(9)} {comment(line.note)}"
+}
+
+// A name can come from a file, and a line break in one mustn't be able to start a rule.
+fn comment(words: Str) -> Text { "# {words.replace("\n", " ").replace("\r", " ")}" }

@@ -3,15 +3,19 @@ import icons { Icon }
 import widgets/tabs
 import widgets/toasts
 import widgets/tooltips
+import ./bench { ConnectionForm, deciding_line }
 import ./chapters/keep_apart { SeparationsChapter }
 import ./chapters/rule_sheet { RuleSheet }
 import ./chapters/services { ServicesChapter }
+import ./chapters/test_bench { Bench }
 import ./chapters/zones { ZonesChapter }
 import ./figures/conflict { Conflict }
 import ./figures/overview { Overview }
 import ./manual { Chapter }
 
 view Page() {
+  var trial = ConnectionForm { from: :guests, to: :printer, port: "631" }
+
   <div class="manual">
     <header class="cover">
       <h1><Icon name={icons.brick_wall}/>"Small Site Firewall Manual"</h1>
@@ -35,12 +39,12 @@ view Page() {
             :separations => <SeparationsChapter/>
             :services => <ServicesChapter/>
             :zones => <ZonesChapter/>
-            :sheet => <h2>"Check the result"</h2>
+            :sheet => <Bench form={edit @trial}/>
           }
         </section>
         <section class="figure" id="figure" tabindex="-1" aria-label="Figure">
           if manual.chapter == :sheet {
-            <RuleSheet/>
+            <RuleSheet marked={@trial.connection().map(attempt => deciding_line(attempt).number)}/>
           } else if manual.subject is :wish(wish) and manual.breach is some(breach) {
             <Conflict key={wish} wish={wish} breach={breach}/>
           } else {

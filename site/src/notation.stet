@@ -8,7 +8,16 @@ import ./rules/sheet { Rule, write_sheet }
 import ./rules/survey { devices_in, services_needing }
 import ./wording { listed, port_of, separation_title }
 
-pub data Line { number: Int, verdict: Text, from: Text, to: Text, traffic: Text, note: Text }
+pub data Line {
+  number: Int,
+  is_allowed: Bool,
+  verdict: Text,
+  from: Text,
+  to: Text,
+  traffic: Text,
+  note: Text,
+}
+
 pub Line is fields.Fields
 
 pub fn lines_of(plan: Plan) -> List<Line> {
@@ -16,7 +25,15 @@ pub fn lines_of(plan: Plan) -> List<Line> {
   for i, rule in write_sheet(plan) {
     (from, to, traffic) = columns_of(rule)
     verdict = if rule.allows() { "ALLOW" } else { "BLOCK" }
-    lines.push(Line { number: i + 1, verdict, from, to, traffic, note: note_on(rule, plan) })
+    lines.push(Line {
+      number: i + 1,
+      is_allowed: rule.allows(),
+      verdict,
+      from,
+      to,
+      traffic,
+      note: note_on(rule, plan),
+    })
   }
 
   lines

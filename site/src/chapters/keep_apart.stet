@@ -5,7 +5,7 @@ import ../manual
 import ../rules/devices { Device }
 import ../rules/separations { Separation }
 import ../wording { separation_title }
-import ./device_field { DeviceField }
+import ./controls { DeviceField }
 
 pub view SeparationsChapter() {
   <h2>"Say what must stay apart"</h2>

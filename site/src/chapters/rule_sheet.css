@@ -6,3 +6,7 @@ b.term { font-weight: 700 }
 b.allow { color: var(--green) }
 .note { color: var(--muted-foreground); font-size: .8rem; overflow-wrap: anywhere }
 .rules :global(:is(td, th)) { height: auto; padding: .25rem .5rem; line-height: 1.25 }
+
+@media screen {
+  .rules :global(tr:has(.marked)) { --row-background: color-mix(in srgb, var(--yellow) 30%, var(--paper)) }
+}

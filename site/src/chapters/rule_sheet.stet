@@ -15,7 +15,8 @@ const columns = [
   data_table.column("note", "Why", sortable: false, cell_class: "wrap"),
 ]
 
-pub view RuleSheet() {
+// `marked` is the number of the rule that decides the connection on the bench.
+pub view RuleSheet(marked: Int?) {
   <header class="caption">
     <h2><span>"Rule sheet"</span>" {job.current.name}"</h2>
     <button class="small" on.click={copy_sheet()}><Icon name={icons.copy_icon}/>"Copy"</button>
@@ -29,17 +30,18 @@ pub view RuleSheet() {
     for line in zone_lines(job.plan) { <li>{line}</li> }
   </ul>
   <p class="muted">{how_to_read}</p>
-  <Rules/>
+  <Rules marked={marked}/>
 }
 
-view Rules() {
+view Rules(marked: Int?) {
   live table = data_table.table(job.lines, line => "{line.number}", columns, is_paged: false)
 
   <data_table.Table table={@table} label="Rules" class="rules">
     view cell(line, field) {
       match field {
+        "number" => <span class="term" class.marked={marked == line.number}>{line.number}</span>
         "note" => <span class="note">{line.note}</span>
-        "verdict" => <b class="term" class.allow={line.verdict == "ALLOW"}>{line.verdict}</b>
+        "verdict" => <b class="term" class.allow={line.is_allowed}>{line.verdict}</b>
         else => <span class="term">{@table.cell_text(line, field)}</span>
       }
     }

@@ -1,0 +1,33 @@
+// The fields that several chapters share.
+import ../bench { ConnectionForm }
+import ../rules/devices { Device }
+import ../rules/network { Protocol }
+
+pub view DeviceField(label: Str, edit device: Device) {
+  <label>
+    {label}
+    <select value={edit @device}>
+      for is_outside in [false, true] {
+        <optgroup label={if is_outside { "Outside" } else { "On site" }}>
+          for choice in Device.all.filter(other => other.is_outside == is_outside) {
+            <option value={choice.name}>{choice.label}</option>
+          }
+        </optgroup>
+      }
+    </select>
+  </label>
+}
+
+pub view ConnectionFields(edit form: ConnectionForm) {
+  <div class="pair">
+    <DeviceField label="From" device={edit @form.from}/>
+    <DeviceField label="To" device={edit @form.to}/>
+    <label>
+      "Protocol"
+      <select value={edit @form.protocol}>
+        for protocol in Protocol.all { <option value={protocol.name}>{protocol.name}</option> }
+      </select>
+    </label>
+    <label>"Port" <input inputmode="numeric" autocomplete="off" value={edit @form.port}/></label>
+  </div>
+}

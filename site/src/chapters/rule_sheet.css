@@ -1,10 +1,12 @@
 .zone-lines { margin: 0; padding: 0; list-style: none }
 .zone-lines li { margin: 0; padding-left: 3em; text-indent: -3em }
 .zone-lines, .term { font: .8rem/1.5 var(--font-notation) }
+.marked { scroll-margin: 4rem }
 b { color: var(--red) }
 b.term { font-weight: 700 }
 b.allow { color: var(--green) }
 .note { color: var(--muted-foreground); font-size: .8rem; overflow-wrap: anywhere }
+.rules :global(tr) { --row-background: var(--paper) }
 .rules :global(:is(td, th)) { height: auto; padding: .25rem .5rem; line-height: 1.25 }
 
 @media screen {

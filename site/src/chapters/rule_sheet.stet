@@ -34,12 +34,29 @@ pub view RuleSheet(marked: Int?) {
 }
 
 view Rules(marked: Int?) {
-  live table = data_table.table(job.lines, line => "{line.number}", columns, is_paged: false)
+  live one_page = data_table.Query { page_size: job.lines.size }
+  live table = data_table.table(job.lines, line => "{line.number}", columns, @one_page)
+  var last_marked = marked
+
+  // Where the sheet is beside the bench, it scrolls to each new deciding rule.
+  task follow_the_bench {
+    restart on marked
+
+    if marked is some(number)
+        and marked != @last_marked
+        and Window.matches_media("(min-width: 1000px)") {
+      Window.scroll_into_view("rule-{number}")
+    }
+
+    @last_marked = marked
+  }
 
   <data_table.Table table={@table} label="Rules" class="rules">
     view cell(line, field) {
       match field {
-        "number" => <span class="term" class.marked={marked == line.number}>{line.number}</span>
+        "number" => <span id="rule-{line.number}" class="term" class.marked={marked == line.number}>
+          {line.number}
+        </span>
         "note" => <span class="note">{line.note}</span>
         "verdict" => <b class="term" class.allow={line.is_allowed}>{line.verdict}</b>
         else => <span class="term">{@table.cell_text(line, field)}</span>

@@ -27,5 +27,5 @@ test "the sheet can be copied and downloaded" {
   tab.click("Copy")
   expect tab.copied() == sheet_text("Harbor View Hotel", samples.hotel.plan)
   tab.click("Download")
-  expect tab.downloads().size == 1
+  expect tab.downloads()[0].text() == sheet_text("Harbor View Hotel", samples.hotel.plan)
 }

@@ -42,7 +42,7 @@
 .zoom :has(> button) { inset: 0 0 auto auto }
 
 @media screen and (min-width: 1000px) {
-  .drawing { max-height: max(22rem, 100dvh - 21rem) }
+  .drawing { max-height: max(22rem, 100dvh - 22.5rem) }
 }
 
 /* These are the manual's house style, which every chapter shares. */

@@ -1,8 +1,10 @@
 // Where the reader is in the manual. None of this is saved.
 import ./job
 import ./rules/changes { Change }
+import ./rules/devices { Device }
 import ./rules/remedies { Draft, Wish }
 import ./rules/separations { Separation }
+import ./rules/survey { devices_in }
 
 pub table Chapter | title: Str {
   separations     | "Separations"
@@ -12,7 +14,7 @@ pub table Chapter | title: Str {
 }
 
 // What the figure is about.
-pub type Subject = whole_site | wish(Wish)
+pub type Subject = whole_site | reach(Device) | wish(Wish)
 
 pub var chapter = Chapter.separations
 pub var subject = Subject.whole_site
@@ -28,6 +30,10 @@ pub fn show(next: Subject) {
   Window.scroll_to("figure")
 }
 
+pub fn toggle_reach(device: Device) {
+  @subject = if @subject == :reach(device) { :whole_site } else { :reach(device) }
+}
+
 // Makes the change if it's available, and otherwise shows why it isn't.
 pub fn request(change: Change) {
   if not job.apply([change]) { show(:wish(:change(change))) }
@@ -38,15 +44,16 @@ pub fn declare(separation: Separation) {
   if job.plan.waiting.has(separation) { show(:wish(:separation(separation))) }
 }
 
-live is_wish_settled = match @subject {
+live is_subject_gone = match @subject {
   :wish(:separation(separation)) => not job.plan.waiting.has(separation)
   :wish(:change(_)) => @breach is none
-  else => false
+  :reach(device) => not devices_in(job.plan).has(device)
+  :whole_site => false
 }
 
 // A wish that's settled is forgotten, or a later change could bring its figure back unasked.
-task forget_settled_wish {
-  run while @is_wish_settled
+task forget_subject {
+  run while @is_subject_gone
 
   @subject = :whole_site
 }

@@ -44,12 +44,22 @@ view SeparationRow(separation: Separation) {
       >
         "Resolve"
       </button>
+    } else {
+      <button
+        class="ghost icon small"
+        aria-label="Show: {@title}"
+        data-tip="Show how far they get"
+        on.click={manual.show(:reach(separation.from))}
+      >
+        <Icon name={icons.route}/>
+      </button>
     }
+    // A double click mustn't also withdraw the row that moves up into this one's place.
     <button
       class="ghost icon small"
       aria-label="Withdraw: {@title}"
       data-tip="Withdraw"
-      on.click={job.withdraw(separation)}
+      on.click={if event.click_count < 2 { job.withdraw(separation) }}
     >
       <Icon name={icons.x}/>
     </button>

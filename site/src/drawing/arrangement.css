@@ -9,3 +9,14 @@ text { fill: var(--line); font: 700 16px var(--font-heading); text-anchor: middl
 
 .wire { color: var(--blue); fill: currentColor }
 .wire path { fill: none; stroke: currentColor; stroke-width: 1.7 }
+
+.seat { cursor: pointer; outline: 0 }
+.seat, .wire { transition: opacity 200ms }
+.seat.faded { opacity: .33 }
+.wire.faded { opacity: .12 }
+.halo { fill: transparent; stroke-width: 2 }
+.seat:is(:hover, :focus-visible) { opacity: 1 }
+.seat:is(:hover, :focus-visible) .halo { stroke: var(--blue); stroke-dasharray: 5 4 }
+.seat[aria-pressed=true] .halo { fill: var(--paper); stroke: var(--blue); stroke-width: 3 }
+.distance circle { fill: var(--blue) }
+.distance text { fill: var(--paper) }

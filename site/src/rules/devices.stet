@@ -27,6 +27,12 @@ pub table Device   | label: Str          | noun: Str               | is_plural: 
   internet         | "Internet"          | "the internet"          | false           | true
 }
 
+// Whether a rule for traffic from this device also lets in traffic from `source`. A port that's
+// open to the internet is open to every outside party, since they're on the internet too.
+pub fn Device.stands_for(self, source: Device) -> Bool {
+  self == source or (self == :internet and source.is_outside)
+}
+
 // Devices in one zone talk through the switch, where the firewall can't stop them. The exception is
 // `own`, which gives each of its devices a zone to itself.
 pub table Zone | label: Str {

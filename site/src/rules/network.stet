@@ -7,14 +7,13 @@ pub type PortNumber = Int where 1 <= it <= 65535, "Enter a port from 1 to 65535.
 // One device opening a connection to another. The replies count as part of it.
 pub data Connection { from: Device, to: Device, protocol: Protocol, port: PortNumber }
 
-// Whether allowing this connection lets `attempt` through. A port that's open to the internet is
-// open to every outside party, since they're on the internet too.
+// Whether allowing this connection lets `attempt` through.
 pub fn Connection.covers(self, attempt: Connection) -> Bool {
   @joins(attempt.from, attempt.to) and @protocol == attempt.protocol and @port == attempt.port
 }
 
 pub fn Connection.joins(self, from: Device, to: Device) -> Bool {
-  @to == to and (@from == from or (@from == :internet and from.is_outside))
+  @to == to and @from.stands_for(from)
 }
 
 pub data Service { name: Text, needs: List<Connection> }

@@ -1,0 +1,35 @@
+import test_tabs { css, open_tab }
+
+with test_tabs
+
+test "picking a device shows how far it can get, and picking it again shows everything" {
+  tab = open_tab("/")
+  tab.press_in("Trace from the video recorder", "enter")
+  expect tab.count(css(".seat.faded")) == 3
+  expect tab.texts(css(".distance")).sorted() == ["1", "1", "2", "2", "2", "3", "3", "3", "3", "4"]
+  expect tab.count(css(".wire:not(.faded)")) == 6
+  tab.press("enter")
+  expect tab.count(css(".faded")) == 0
+}
+
+test "a separation in force shows where its source stops" {
+  tab = open_tab("/")
+  tab.click("Show: Guests must never reach the payment terminals")
+  expect tab.texts(css("#reach"))
+    == ["Guests can reach the TV screens in 1 hop and the internet in 1 hop, and nothing else."]
+  tab.click("Show: The camera vendor must never reach the door locks")
+  expect tab.texts(css("#reach")) == ["The camera vendor can't reach anything else."]
+
+  // Nothing else names the vendor, so it leaves the drawing.
+  tab.click("Withdraw: The camera vendor must never reach the door locks")
+  expect tab.count(css("#reach")) == 0 and tab.count(css(".faded")) == 0
+}
+
+test "the first screen leads straight to a ruled-out part's route" {
+  tab = open_tab("/")
+  expect tab.texts(css(".ruled-out button"))
+    == ["Guest printing", "Bill on the TV", "Camera vendor login", "Cameras from anywhere"]
+  tab.click("Trace the route for Cameras from anywhere")
+  expect tab.texts(css(".callouts p"))[1]
+    == "“Cameras from anywhere” would open tcp/443 to anyone outside."
+}

@@ -57,7 +57,10 @@ fn token(label: Str) -> Text { label.lower_ascii().replace(" ", "-") }
 fn note_on(rule: Rule, plan: Plan) -> Text {
   match rule {
     :keep_apart(apart) => "{separation_title(apart)}."
-    :allow(need) => "For {listed(services_needing(plan, need).map(service => service.name))}."
+    :allow(need) => {
+      names = services_needing(plan, need).map(service => "“{service.name}”")
+      "For {listed(names)}."
+    }
     :allow_within(_, _) => "Inside one zone, so it never meets the firewall."
     :block_the_rest => "Everything that wasn't chosen."
   }

@@ -16,15 +16,15 @@ test "the café's sheet, in full" {
     01 BLOCK guests            -> payment-terminals any       # Guests must never reach the payment terminals.
     02 BLOCK guests            -> office-pc         any       # Guests must never reach the office PC.
     03 BLOCK it-support        -> payment-terminals any       # IT support must never reach the payment terminals.
-    04 ALLOW guests            -> internet          tcp/443   # For Guest Wi-Fi.
-    05 ALLOW guests            -> internet          tcp/80    # For Guest Wi-Fi.
-    06 ALLOW guests            -> internet          udp/53    # For Guest Wi-Fi.
-    07 ALLOW office-pc         -> internet          tcp/443   # For Office internet.
-    08 ALLOW office-pc         -> internet          udp/53    # For Office internet.
-    09 ALLOW till              -> payment-terminals tcp/8443  # For Charge from the till.
-    10 ALLOW payment-terminals -> card-processor    tcp/443   # For Charge from the till.
-    11 ALLOW staff-tablets     -> till              tcp/8080  # For Orders from tablets.
-    12 ALLOW till              -> printer           tcp/9100  # For Kitchen tickets.
+    04 ALLOW guests            -> internet          tcp/443   # For “Guest Wi-Fi”.
+    05 ALLOW guests            -> internet          tcp/80    # For “Guest Wi-Fi”.
+    06 ALLOW guests            -> internet          udp/53    # For “Guest Wi-Fi”.
+    07 ALLOW office-pc         -> internet          tcp/443   # For “Office internet”.
+    08 ALLOW office-pc         -> internet          udp/53    # For “Office internet”.
+    09 ALLOW till              -> payment-terminals tcp/8443  # For “Charge from the till”.
+    10 ALLOW payment-terminals -> card-processor    tcp/443   # For “Charge from the till”.
+    11 ALLOW staff-tablets     -> till              tcp/8080  # For “Orders from tablets”.
+    12 ALLOW till              -> printer           tcp/9100  # For “Kitchen tickets”.
     13 ALLOW guest-zone        -> guest-zone        any       # Inside one zone, so it never meets the firewall.
     14 ALLOW staff-zone        -> staff-zone        any       # Inside one zone, so it never meets the firewall.
     15 ALLOW payments-zone     -> payments-zone     any       # Inside one zone, so it never meets the firewall.
@@ -43,7 +43,7 @@ fn follow(text: Str, attempt: Connection) -> (Int, Bool)? {
   for line in text.lines() {
     words = line.cut('#').0.words().list()
     [number, verdict, from, "->", to, traffic] = words else continue
-    is_between = names(text, from, attempt.from) and names(text, to, attempt.to)
+    is_between = refers_to(text, from, attempt.from) and refers_to(text, to, attempt.to)
     if is_between and (traffic == "any" or traffic == "{attempt.protocol.name}/{attempt.port}") {
       return (try number.to_int(), verdict == "ALLOW")
     }
@@ -52,7 +52,7 @@ fn follow(text: Str, attempt: Connection) -> (Int, Bool)? {
   none
 }
 
-fn names(text: Str, word: Str, end: Device) -> Bool {
+fn refers_to(text: Str, word: Str, end: Device) -> Bool {
   name = end.label.lower_ascii().replace(" ", "-")
   zone = text.lines().first_where(line => line.starts_with("ZONE {word} =")) else ""
   word == "any"

@@ -1,7 +1,7 @@
 // The sentences that more than one part of the page uses.
 import ./rules/changes { Change }
 import ./rules/network { Connection }
-import ./rules/separations { Separation }
+import ./rules/separations { Breach, Separation }
 
 pub fn capitalized(sentence: Str) -> Text { sentence[..1].upper_ascii() + sentence[1..] }
 
@@ -19,6 +19,10 @@ expect listed([]) == "" and listed(["a"]) == "a" and listed(["a", "b", "c"]) == 
 
 pub fn port_of(connection: Connection) -> Text { "{connection.protocol.name}/{connection.port}" }
 
+pub fn connection_title(connection: Connection) -> Text {
+  "{connection.from.label} → {connection.to.label}, {port_of(connection)}"
+}
+
 // What a change does, as an order: "give the printer its own zone".
 pub fn change_order(change: Change) -> Text {
   match change {
@@ -29,4 +33,8 @@ pub fn change_order(change: Change) -> Text {
     :move(device, zone) => "move {device.noun} to the {zone.label}"
     :unplug(device) => "unplug {device.noun}"
   }
+}
+
+pub fn refusal(breach: Breach) -> Text {
+  "Unavailable: {breach.separation.from.noun} could reach {breach.separation.to.noun}."
 }

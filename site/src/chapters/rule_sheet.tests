@@ -9,7 +9,7 @@ test "a rule that two services share stays until both have gone" {
   expect tab.count(css(".note")) == 24
   expect tab.texts(css(".term"))[13 * 5..14 * 5]
     == ["14", "ALLOW", "payment-terminals", "card-processor", "tcp/443"]
-  expect tab.texts(css(".note"))[13] == "For Card payments and Charge from the front desk."
+  expect tab.texts(css(".note"))[13] == "For “Card payments” and “Charge from the front desk”."
   tab.click("Services")
   tab.click("Remove Card payments")
   expect tab.is_visible("Shared rules stay for Charge from the front desk.")

@@ -4,6 +4,8 @@ import ../job
 import ../manual
 import ../rules/catalog { Section }
 import ../rules/network { Service }
+import ../wording { connection_title, listed, refusal }
+import ./exception { NewException }
 
 pub view ServicesChapter() {
   <h2>"Fit the services"</h2>
@@ -19,6 +21,14 @@ pub view ServicesChapter() {
       }
     </ul>
   }
+  <h3>"One more exception"</h3>
+  <ul class="entries" tabindex="-1" aria-label="Exceptions">
+    for service in job.plan.network.services key service.name {
+      if catalog.part_for(service) is not none { continue }
+      <ServiceRow service={service} purpose={listed(service.needs.map(connection_title))}/>
+    }
+  </ul>
+  <NewException/>
 }
 
 table Standing | verb: Str {
@@ -42,6 +52,12 @@ view ServiceRow(service: Service, purpose: Str) {
     :available
   }
 
+  // A double click counts once, or it would undo itself or remove the next exception too.
+  fn press(click_count: Int) {
+    if click_count > 1 { return }
+    manual.request(if @standing == :fitted { :give_up(service) } else { :fit(service) })
+  }
+
   <li
     class="service {@standing.name}"
     class.shown={manual.subject == :wish(:change(:fit(service)))}
@@ -51,17 +67,13 @@ view ServiceRow(service: Service, purpose: Str) {
       <strong>{service.name}</strong>
       <small>{purpose}</small>
       if job.unavailable.get(service) is some(breach) {
-        <small class="reason">
-          "Unavailable: {breach.separation.from.noun} could reach {breach.separation.to.noun}."
-        </small>
+        <small class="reason">{refusal(breach)}</small>
       }
     </div>
     <button
       class="small"
       aria-label="{@standing.verb} {service.name}"
-      on.click={manual.request(
-        if @standing == :fitted { :give_up(service) } else { :fit(service) }
-      )}
+      on.click={press(event.click_count)}
     >
       {@standing.verb}
     </button>

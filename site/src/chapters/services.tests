@@ -30,3 +30,10 @@ test "withdrawing a separation frees what it ruled out" {
   tab.click("Services")
   expect tab.texts(css(".unavailable strong")) == ["Camera vendor login", "Cameras from anywhere"]
 }
+
+test "a double click fits a part, and doesn't remove it again" {
+  tab = open_tab("/")
+  tab.click("Services")
+  tab.double_click("Fit Casting to the TV")
+  expect tab.is_visible("Remove Casting to the TV")
+}

@@ -6,7 +6,7 @@ import ../manual
 import ../rules/network { Connection }
 import ../rules/routes { find_route }
 import ../rules/separations { Separation }
-import ../wording { port_of }
+import ../wording { connection_title }
 import ./controls { ConnectionFields }
 
 pub view Bench(edit form: ConnectionForm) {
@@ -25,20 +25,16 @@ pub view Bench(edit form: ConnectionForm) {
   </div>
   if not @suggestions.is_empty() { <h3>"Sample connections"</h3> }
   <ul class="entries">
-    for attempt in @suggestions key describe(attempt) {
+    for attempt in @suggestions key connection_title(attempt) {
       line = deciding_line(attempt)
       <li class.shown={@form.connection() == attempt}>
         <button class="plain sample" on.click={@form = form_for(attempt)}>
-          <span>"{describe(attempt)} "</span>
+          <span>"{connection_title(attempt)} "</span>
           <b class.allow={line.is_allowed}>"{line.verdict} {line.number}"</b>
         </button>
       </li>
     }
   </ul>
-}
-
-fn describe(attempt: Connection) -> Text {
-  "{attempt.from.label} → {attempt.to.label}, {port_of(attempt)}"
 }
 
 view Reading(attempt: Connection) {

@@ -18,7 +18,7 @@ test "each sample connection gets the verdict and the rule that the sheet gives 
   ]
   tab.click("Front desk → Door locks, tcp/4001 ALLOW 18")
   expect tab.texts(css(".stamp")) == ["Allowed"] and tab.texts(css(".marked")) == ["18"]
-  expect tab.texts(css("#deciding-rule")) == ["Rule 18. For Key cards."]
+  expect tab.texts(css("#deciding-rule")) == ["Rule 18. For “Key cards”."]
   tab.type("Protocol", "udp")
   expect tab.texts(css(".stamp")) == ["Blocked"] and tab.texts(css(".marked")) == ["24"]
   expect tab.texts(css("#way-round")) == ["Another port is open between them."]
@@ -34,7 +34,7 @@ test "the verdict follows the plan" {
   tab.click("Give the printer its own zone")
   tab.click("Sheet and bench")
   expect tab.texts(css(".stamp")) == ["Allowed"]
-  expect tab.texts(css("#deciding-rule")) == ["Rule 19. For Guest printing."]
+  expect tab.texts(css("#deciding-rule")) == ["Rule 19. For “Guest printing”."]
 }
 
 test "a port that isn't one gets no verdict" {

@@ -1,0 +1,46 @@
+// The form for a service that the catalog doesn't have.
+import ../bench { ConnectionForm }
+import ../job
+import ../manual
+import ../rules/catalog
+import ../rules/network { Service }
+import ../wording { refusal }
+import ./controls { ConnectionFields }
+
+pub view NewException() {
+  var name = ""
+  var form = ConnectionForm { from: :tablets, to: :printer, port: "631" }
+  live problem = problem_with(@name.trim(), @form)
+  live service = @form.connection().map(need => Service { name: @name.trim(), needs: [need] })
+  live breach = if @service is some(wanted) { job.plan.breach_after([:fit(wanted)]) } else { none }
+
+  fn submit() {
+    wanted = copy (@service else return)
+    if @breach is none { @name = "" }
+    manual.request(:fit(wanted))
+  }
+
+  <form class="box" on.submit={submit()}>
+    <label>
+      "What it's for"
+      <input maxlength="40" autocomplete="off" placeholder="Staff print rotas" value={edit @name}/>
+    </label>
+    <ConnectionFields form={edit @form}/>
+    <footer>
+      <p id="outlook" class="muted" role="status">
+        {@problem else @breach.map(refusal) else "It opens no forbidden route."}
+      </p>
+      <button class="primary" disabled={@problem is not none}>
+        if @breach is none { "Fit exception" } else { "See why not" }
+      </button>
+    </footer>
+  </form>
+}
+
+// Names have to differ, since they're all that the sheet's notes have to tell services apart.
+fn problem_with(name: Str, form: ConnectionForm) -> Text? {
+  if form.connection() is none { return form.problem() }
+  if name.is_empty() { return "Name it, so that the sheet can say why it's there." }
+  known = catalog.parts.map(part => part.service) + job.plan.network.services
+  if known.any(service => service.name == name) { "Another service has that name." } else { none }
+}

@@ -1,9 +1,3 @@
-.cover {
-  display: flex; flex-wrap: wrap; align-items: center; justify-content: space-between; gap: .5rem 1.5rem;
-  padding: .6rem 1.25rem; background: var(--yellow); color: #221f1a;
-}
-h1 { display: flex; align-items: center; gap: .6rem; margin: 0; color: inherit; font: 700 1.7rem/1 var(--font-heading); text-transform: uppercase; letter-spacing: .01em }
-
 .chapters { gap: 0; margin: 0; padding: 0 1.25rem; border: 0; box-shadow: none; background: #221f1a }
 .chapters :global([role=tab]) {
   gap: .5rem; height: auto; margin: 0; padding: .6rem 1.1rem; border: 0; border-radius: 0; box-shadow: none;
@@ -26,15 +20,14 @@ main { min-height: 0; padding: 0 }
 }
 
 @media screen and (max-width: 600px) {
-  h1 { font-size: 1.35rem }
   .chapters { padding: 0 }
   .chapters :global([role=tab]) { flex: 1 1 auto; padding: .7rem .3rem; font-size: .9rem; letter-spacing: 0 }
   b { display: none }
-  .cover, .instructions, .figure { padding-inline: .75rem }
+  .instructions, .figure { padding-inline: .75rem }
 }
 
 @media print {
-  .cover, .chapters, .instructions, .figure :global(.caption button) { display: none }
+  .chapters, .instructions, .figure :global(.caption button) { display: none }
   .spread, .figure { display: block; margin: 0; padding: 0; border: 0; background: none }
   .figure > :global(*) { margin-bottom: .6rem }
 }

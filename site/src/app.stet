@@ -1,5 +1,5 @@
 // The manual's frame: its cover band, its chapters, and the figure beside them.
-import icons { Icon }
+import widgets/shortcuts
 import widgets/tabs
 import widgets/toasts
 import widgets/tooltips
@@ -9,17 +9,34 @@ import ./chapters/rule_sheet { RuleSheet }
 import ./chapters/services { ServicesChapter }
 import ./chapters/test_bench { Bench }
 import ./chapters/zones { ZonesChapter }
+import ./cover { Cover }
 import ./figures/conflict { Conflict }
 import ./figures/overview { Overview }
+import ./job
 import ./manual { Chapter }
+
+type Shortcut = undo | redo
+
+const commands = [
+  shortcuts.Command { id: Shortcut.undo, label: "Undo", keys: "mod+z" },
+  shortcuts.Command { id: Shortcut.redo, label: "Redo", keys: "mod+shift+z" },
+]
 
 view Page() {
   var trial = ConnectionForm { from: :guests, to: :printer, port: "631" }
+  var listener = shortcuts.Listener()
 
-  <div class="manual">
-    <header class="cover">
-      <h1><Icon name={icons.brick_wall}/>"Small Site Firewall Manual"</h1>
-    </header>
+  <div
+    class="manual"
+    on.keydown={
+      shortcut = @listener.press(event, commands) else return
+      match shortcut {
+        :undo => job.undo_step()
+        :redo => job.redo_step()
+      }
+    }
+  >
+    <Cover/>
     <tabs.Tabs
       id="chapters"
       class="chapters"

@@ -1,26 +1,69 @@
-// The site that's being worked on. Other files can only change it through the functions here.
+// The site that's being worked on, which is saved in the browser. Other files can only change it
+// through the functions here.
+import storage
+import extra/undo
 import widgets/toasts
 import ./news { side_effects }
 import ./notation { lines_of }
 import ./rules/changes { Change }
 import ./rules/samples
 import ./rules/separations { Separation }
+import ./rules/sites { Site }
 import ./rules/survey { ruled_out }
 
-pub var current = samples.hotel
+var history = undo.History<Site>.new(max_steps: 200)
+
+// Once another tab has saved, undoing a step from this one would erase its work.
+live store = storage.slot("site", samples.hotel, on.outside_change: @history.clear())
+
+pub live current = @store.value
 pub live plan = @current.plan
 pub live unavailable = ruled_out(@plan)
 pub live lines = lines_of(@plan)
+pub live can_undo = @history.can_undo()
+pub live can_redo = @history.can_redo()
 
-pub fn declare(separation: Separation) { @current.plan.declare(separation) }
+task report_unreadable_save {
+  run while @store.is_unreadable
 
-pub fn withdraw(separation: Separation) { @current.plan.withdraw(separation) }
+  toasts.show(
+    "The saved site couldn't be read, so this is the sample hotel.",
+    kind: :error,
+    duration: 0s,
+  )
+}
+
+// Saves a change, as one step to undo.
+fn revise(make_change: fn(edit Site)) {
+  var next = copy @current
+  @history.change(edit next, make_change)
+  @store.set(next)
+}
+
+pub fn open(other: Site) { revise(it => it = other) }
+
+pub fn rename(name: Str) { revise(it => it.name = name) }
+
+pub fn declare(separation: Separation) { revise(it => it.plan.declare(separation)) }
+
+pub fn withdraw(separation: Separation) { revise(it => it.plan.withdraw(separation)) }
 
 // Returns false, having changed nothing, if the changes would open a forbidden route.
 pub fn apply(changes: [Change]) -> Bool {
-  before = copy @plan
-  if not @current.plan.apply(changes) { return false }
-  effects = side_effects(before, @plan)
+  var next = copy @plan
+  if not next.apply(changes) { return false }
+  effects = side_effects(@plan, next)
+  revise(it => it.plan = next)
   if not effects.is_empty() { toasts.show(effects.join(" "), duration: 7s) }
   true
+}
+
+pub fn undo_step() {
+  var earlier = copy @current
+  if @history.undo(edit earlier) { @store.set(earlier) }
+}
+
+pub fn redo_step() {
+  var later = copy @current
+  if @history.redo(edit later) { @store.set(later) }
 }

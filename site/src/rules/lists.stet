@@ -11,4 +11,8 @@ pub fn distinct<T: Equal + Copy + Owned>(items: [T]) -> List<T> {
   kept
 }
 
+pub fn has_repeats<T: Equal + Copy + Owned>(items: [T]) -> Bool {
+  distinct(items).size < items.size
+}
+
 expect distinct([3, 1, 3, 2, 1]) == [3, 1, 2]

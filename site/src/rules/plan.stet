@@ -1,5 +1,6 @@
 // A site's plan: its network, and the separations that the network has to keep.
 import ./changes { Change, after_changes }
+import ./lists { has_repeats }
 import ./network { Network }
 import ./separations { Breach, Separation, find_breach, keeps, keeps_all }
 
@@ -71,4 +72,19 @@ pub fn Plan.withdraw(edit self, separation: Separation) {
 
   @in_force.retain(other => other != separation)
   @waiting.retain(other => other != separation)
+}
+
+// What's saved doesn't say which separations are in force. Loading works that out again, so a file
+// that's been edited by hand can't pass off a broken one as kept.
+pub data SavedPlan { network: Network, separations: List<Separation> }
+
+pub Plan is StandIn {
+  fn stand_in(self) -> SavedPlan { SavedPlan { network: @network, separations: @separations() } }
+
+  fn from_stand_in(take saved: SavedPlan) -> Plan? {
+    if has_repeats(saved.network.services.map(service => service.name)) { return none }
+    if has_repeats(saved.separations) { return none }
+    if saved.separations.any(separation => separation.from == separation.to) { return none }
+    Plan(saved.network, saved.separations)
+  }
 }

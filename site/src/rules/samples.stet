@@ -4,8 +4,7 @@ import ./devices { Device, Zone }
 import ./network { Network }
 import ./plan { Plan }
 import ./separations { Separation }
-
-pub data Site { name: Text, plan: Plan }
+import ./sites { Site }
 
 pub const samples: List<Site> = [hotel, cafe, hostel]
 pub const blank = Site { name: "New site", plan: Plan(Network {}, []) }

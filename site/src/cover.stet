@@ -1,0 +1,35 @@
+// The band across the top, with the site's name and Undo.
+import icons { Icon }
+import ./job
+
+pub view Cover() {
+  <header class="cover">
+    <h1><Icon name={icons.brick_wall}/>"Small Site Firewall Manual"</h1>
+    <div class="tools">
+      <input
+        aria-label="Site name"
+        maxlength="60"
+        value={job.current.name}
+        on.change={if not value.is_blank() { job.rename(value.trim()) }}
+      />
+      <button
+        class="ghost icon"
+        aria-label="Undo"
+        data-tip="Undo"
+        disabled={not job.can_undo}
+        on.click={job.undo_step()}
+      >
+        <Icon name={icons.undo_2}/>
+      </button>
+      <button
+        class="ghost icon"
+        aria-label="Redo"
+        data-tip="Redo"
+        disabled={not job.can_redo}
+        on.click={job.redo_step()}
+      >
+        <Icon name={icons.redo_2}/>
+      </button>
+    </div>
+  </header>
+}

@@ -1,8 +1,11 @@
-// The band across the top, with the site's name and Undo.
+// The band across the top, with the site's name and the ways to change to another site.
 import icons { Icon }
 import ./job
+import ./site_picker { SitePicker }
 
 pub view Cover() {
+  var is_picking = false
+
   <header class="cover">
     <h1><Icon name={icons.brick_wall}/>"Small Site Firewall Manual"</h1>
     <div class="tools">
@@ -12,6 +15,7 @@ pub view Cover() {
         value={job.current.name}
         on.change={if not value.is_blank() { job.rename(value.trim()) }}
       />
+      <button class="ghost" on.click={@is_picking = true}><Icon name={icons.hotel}/>"Sites"</button>
       <button
         class="ghost icon"
         aria-label="Undo"
@@ -32,4 +36,5 @@ pub view Cover() {
       </button>
     </div>
   </header>
+  if @is_picking { <SitePicker on.close={@is_picking = false}/> }
 }

@@ -4,6 +4,7 @@ import ./rules/changes { Change }
 import ./rules/devices { Device }
 import ./rules/remedies { Draft, Wish }
 import ./rules/separations { Separation }
+import ./rules/sites { Site }
 import ./rules/survey { devices_in }
 
 pub table Chapter | title: Str {
@@ -23,6 +24,12 @@ pub var subject = Subject.whole_site
 pub live breach = if @subject is :wish(wish) { Draft(job.plan, wish).breach() } else { none }
 
 pub fn turn_to(next: Chapter) { @chapter = next }
+
+pub fn open(other: Site) {
+  job.open(other)
+  @chapter = :separations
+  @subject = :whole_site
+}
 
 pub fn show(next: Subject) {
   @subject = next

@@ -1,0 +1,80 @@
+// The dialog for starting from a sample, and for keeping sites in files.
+import browser
+import icons { Icon }
+import json
+import uploads
+import widgets/dialog
+import ./drawing/illustration { Thumbnail }
+import ./job
+import ./manual
+import ./rules/devices { Device }
+import ./rules/samples
+import ./rules/sites { Site }
+
+pub view SitePicker(on.close) {
+  var is_file_unreadable = false
+
+  fn open(chosen: Site) {
+    manual.open(chosen)
+    on.close()
+  }
+
+  action open_file(file: File) {
+    restart if running
+
+    text = await Files.read_text(file)
+    if json.try_decode<Site>(text else "") is some(saved) {
+      open(saved)
+    } else {
+      @is_file_unreadable = true
+    }
+  }
+
+  <dialog.Dialog aria-label="Sites" on.close={on.close()}>
+    <div class="stack">
+      <h2>"Change to another site"</h2>
+      <p class="lead">
+        "It replaces {job.current.name}, which Undo can bring back until you leave the page. To keep it for good, save it to a file."
+      </p>
+      <SampleCard sample={samples.hotel} emblem={:front_desk} on.open={open(value)}>
+        "Sound today, but the manager wants guests to print."
+      </SampleCard>
+      <SampleCard sample={samples.cafe} emblem={:till} on.open={open(value)}>
+        "A small one, where the printer is closer to the till than it looks."
+      </SampleCard>
+      <SampleCard sample={samples.hostel} emblem={:heating} on.open={open(value)}>
+        "The last installer said yes to everything. Two separations are waiting."
+      </SampleCard>
+      <SampleCard sample={samples.blank} emblem={:it_support} on.open={open(value)}>
+        "Start from bare walls, with everything blocked."
+      </SampleCard>
+      if @is_file_unreadable {
+        <p class="alert danger" role="alert">
+          "That file isn't a saved site, so nothing has changed."
+        </p>
+      }
+      <div class="row">
+        <button
+          on.click={Files.download(File([json.encode(job.current)], "{job.current.name}.json"))}
+        >
+          <Icon name={icons.download}/>"Save to a file"
+        </button>
+        <uploads.FileButton
+          accept=".json"
+          multiple={false}
+          on.files={for file in value { open_file(file) }}
+        >
+          <Icon name={icons.folder_open}/>"Open a file"
+        </uploads.FileButton>
+        <button class="ghost end" on.click={on.close()}>"Close"</button>
+      </div>
+    </div>
+  </dialog.Dialog>
+}
+
+view SampleCard(sample: Site, emblem: Device, children: view(), on.open: Site) {
+  <button class="plain sample-site" aria-label="Open {sample.name}" on.click={on.open(sample)}>
+    <Thumbnail device={emblem} size={64}/>
+    <span><strong>{sample.name}</strong><small>children()</small></span>
+  </button>
+}

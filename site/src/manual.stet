@@ -53,6 +53,8 @@ pub fn declare(separation: Separation) {
 
 live is_subject_gone = match @subject {
   :wish(:separation(separation)) => not job.plan.waiting.has(separation)
+  :wish(:change(:fit(service))) =>
+    @breach is none or job.plan.network.services.any(other => other.name == service.name)
   :wish(:change(_)) => @breach is none
   :reach(device) => not devices_in(job.plan).has(device)
   :whole_site => false

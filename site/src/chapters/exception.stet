@@ -7,9 +7,11 @@ import ../rules/network { Service }
 import ../wording { refusal }
 import ./controls { ConnectionFields }
 
+// These outlast the view, so that she can look at another chapter halfway through.
+var name = ""
+var form = ConnectionForm { from: :tablets, to: :printer, port: "631" }
+
 pub view NewException() {
-  var name = ""
-  var form = ConnectionForm { from: :tablets, to: :printer, port: "631" }
   live problem = problem_with(@name.trim(), @form)
   live service = @form.connection().map(need => Service { name: @name.trim(), needs: [need] })
   live breach = if @service is some(wanted) { job.plan.breach_after([:fit(wanted)]) } else { none }
@@ -38,9 +40,9 @@ pub view NewException() {
 }
 
 // Names have to differ, since they're all that the sheet's notes have to tell services apart.
-fn problem_with(name: Str, form: ConnectionForm) -> Text? {
-  if form.connection() is none { return form.problem() }
-  if name.is_empty() { return "Name it, so that the sheet can say why it's there." }
+fn problem_with(title: Str, entered: ConnectionForm) -> Text? {
+  if entered.connection() is none { return entered.problem() }
+  if title.is_empty() { return "Name it, so that the sheet can say why it's there." }
   known = catalog.parts.map(part => part.service) + job.plan.network.services
-  if known.any(service => service.name == name) { "Another service has that name." } else { none }
+  if known.any(service => service.name == title) { "Another service has that name." } else { none }
 }

@@ -41,3 +41,24 @@ test "an exception straight across a separation is refused, and has no remedy" {
   expect tab.texts(css(".numeral")) == ["1"] and tab.count(css(".choice")) == 0
   expect tab.count(css(".fitted")) == 10 and tab.value("What it's for") == "Self checkout"
 }
+
+test "a refused exception is forgotten once another takes its name" {
+  tab = open_tab("/")
+  tab.click("Services")
+  tab.type("What it's for", "Rotas")
+  tab.type("From", "Guests")
+  tab.click("See why not")
+  expect tab.count(css(".choice")) == 3
+  tab.type("From", "Staff tablets")
+  tab.click("Fit exception")
+  expect tab.count(css(".choice")) == 0
+}
+
+test "a half-written exception is still there after a look at another chapter" {
+  tab = open_tab("/")
+  tab.click("Services")
+  tab.type("What it's for", "Rotas")
+  tab.click("Zones")
+  tab.click("Services")
+  expect tab.value("What it's for") == "Rotas"
+}

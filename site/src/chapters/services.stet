@@ -23,7 +23,7 @@ pub view ServicesChapter() {
   }
   <h3>"One more exception"</h3>
   <ul class="entries" tabindex="-1" aria-label="Exceptions">
-    for service in job.plan.network.services key service.name {
+    for service in job.plan.network.services key service {
       if catalog.part_for(service) is not none { continue }
       <ServiceRow service={service} purpose={listed(service.needs.map(connection_title))}/>
     }

@@ -82,8 +82,7 @@ pub Plan is StandIn {
   fn stand_in(self) -> SavedPlan { SavedPlan { network: @network, separations: @separations() } }
 
   fn from_stand_in(take saved: SavedPlan) -> Plan? {
-    if has_repeats(saved.network.services.map(service => service.name)) { return none }
-    if has_repeats(saved.separations) { return none }
+    if has_repeats(saved.network.services) or has_repeats(saved.separations) { return none }
     if saved.separations.any(separation => separation.from == separation.to) { return none }
     Plan(saved.network, saved.separations)
   }

@@ -20,6 +20,13 @@
   --red: light-dark(#c0251b, #ff8b7e);
   --green: light-dark(#1c6b3c, #7fdca4);
   --blue: light-dark(#17559f, #8fc2ff);
+
+  /* Stet's widgets are printed on the same paper. */
+  --background: var(--paper);
+  --card: var(--paper);
+  --popover: var(--paper);
+  --secondary: light-dark(#ebe3cd, #27405f);
+  --accent: var(--secondary);
 }
 
 @media screen {
@@ -41,6 +48,10 @@
 /* A route runs down to the right, so the zoom buttons go in the free corner above it. */
 .zoom :has(> button) { inset: 0 0 auto auto }
 
+@media screen and (max-width: 600px) {
+  .drawing { padding-top: 1.75rem }
+}
+
 @media screen and (min-width: 1000px) {
   .drawing { max-height: max(22rem, 100dvh - 22.5rem) }
 }
@@ -53,7 +64,7 @@ h3 { font: 700 .95rem/1.2 var(--font-heading); letter-spacing: .08em; text-trans
 .nothing { padding: 1.25rem; border: 1px dashed var(--muted-foreground); color: var(--muted-foreground); text-align: center }
 
 .caption { display: flex; flex-wrap: wrap; align-items: center; gap: .5rem; padding-bottom: .6rem; border-bottom: 1.5px solid var(--line) }
-.caption h2 { flex: 1 1 14rem; overflow-wrap: anywhere }
+.caption h2 { flex: 1 1 18rem; overflow-wrap: anywhere }
 .caption h2 span { margin-right: .3rem; color: var(--red) }
 
 .entries { margin: 0; padding: 0; border: 1px solid var(--faint); outline: 0; background: var(--paper); list-style: none }

@@ -6,10 +6,18 @@
 .chapters :global([role=tab][aria-selected=true]) { background: var(--desk); color: var(--line) }
 b { padding: 0 .4em; background: var(--yellow); color: #221f1a }
 
+.reminder { color: #d9480f }
+.next { justify-self: end }
+
 main { min-height: 0; padding: 0 }
 .spread { display: grid; grid-template-columns: minmax(0, 1fr); margin: 0; padding: 0 }
 .instructions, .figure { display: grid; grid-template-columns: minmax(0, 1fr); grid-auto-rows: max-content; gap: .8rem; padding: 1.1rem 1.25rem; position: relative }
 .figure { margin: .75rem; border: 1.5px solid var(--line); outline: 0; background: var(--paper) }
+
+/* On a narrow screen the figure comes first, or it would be lost below the catalog. */
+@media screen and (width < 1000px) {
+  .illustrated .figure { order: -1 }
+}
 
 /* On a wide screen the two pages of a spread sit side by side, and each scrolls by itself. */
 @media screen and (min-width: 1000px) {

@@ -1,4 +1,5 @@
 // The manual's frame: its cover band, its chapters, and the figure beside them.
+import icons { Icon }
 import widgets/shortcuts
 import widgets/tabs
 import widgets/toasts
@@ -45,12 +46,15 @@ view Page() {
       selected={manual.chapter}
       on.select={manual.turn_to(value)}
     >
-      view label(chapter) {
-        <b aria-hidden="true">{Int(chapter) + 1}</b>{chapter.title}
-      }
+      view label(chapter) { <ChapterTitle chapter={chapter}/> }
     </tabs.Tabs>
     <main>
-      <tabs.Panel id="chapters" class="spread" key={manual.chapter}>
+      <tabs.Panel
+        id="chapters"
+        class="spread"
+        class.illustrated={manual.chapter != :sheet}
+        key={manual.chapter}
+      >
         <section class="instructions">
           match manual.chapter {
             :separations => <SeparationsChapter/>
@@ -58,6 +62,7 @@ view Page() {
             :zones => <ZonesChapter/>
             :sheet => <Bench form={edit @trial}/>
           }
+          <NextChapter/>
         </section>
         <section class="figure" id="figure" tabindex="-1" aria-label="Figure">
           if manual.chapter == :sheet {
@@ -73,4 +78,26 @@ view Page() {
     <toasts.ToastList/>
     <tooltips.Tooltips/>
   </div>
+}
+
+view ChapterTitle(chapter: Chapter) {
+  <b aria-hidden="true">{Int(chapter) + 1}</b>
+  {chapter.title}
+  if chapter == :separations and not job.plan.waiting.is_empty() {
+    <Icon class="reminder" name={icons.hourglass}/>
+  }
+}
+
+view NextChapter() {
+  next = Chapter.all.get(Int(manual.chapter) + 1) else return
+
+  <button
+    class="next"
+    on.click={
+      manual.turn_to(next)
+      Window.scroll_to("top")
+    }
+  >
+    "Next: {next.title}"<Icon name={icons.arrow_right}/>
+  </button>
 }

@@ -6,7 +6,7 @@ import ./site_picker { SitePicker }
 pub view Cover() {
   var is_picking = false
 
-  <header class="cover">
+  <header id="top" class="cover">
     <h1><Icon name={icons.brick_wall}/>"Small Site Firewall Manual"</h1>
     <div class="tools">
       <input

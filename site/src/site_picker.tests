@@ -20,6 +20,8 @@ test "the inherited hostel's separations are settled one by one" {
   tab.click("Resolve: Guests must never reach the payment terminals")
   expect tab.texts(css(".device-name"))
     == ["Guests", "TV screens", "Front desk", "Payment terminals"]
+  expect tab.texts(css(".choice small"))[0]
+    == "Cuts hop 1 and another route that isn't drawn, then puts the separation in force."
   tab.click("Give guests their own zone and give the file server its own zone")
   expect tab.count(css(".separation.waiting")) == 1
   tab.click("Resolve: The heating engineer must never reach the door locks")

@@ -29,6 +29,7 @@ test "a separation that a route breaks waits, and can be withdrawn" {
   tab.click("Declare")
   expect tab.texts(css(".separation.waiting strong"))
     == ["The cameras must never reach the office PC"]
+  expect tab.count(css(".reminder")) == 1
   tab.click("Withdraw: The cameras must never reach the office PC")
   expect tab.count(css(".separation")) == 3 and tab.count(css(".separation.waiting")) == 0
 }

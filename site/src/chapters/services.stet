@@ -3,8 +3,9 @@ import icons { Icon }
 import ../job
 import ../manual
 import ../rules/catalog { Section }
+import ../rules/lists { distinct }
 import ../rules/network { Service }
-import ../wording { connection_title, listed, refusal }
+import ../wording { port_of, refusal }
 import ./exception { NewException }
 
 pub view ServicesChapter() {
@@ -25,7 +26,7 @@ pub view ServicesChapter() {
   <ul class="entries" tabindex="-1" aria-label="Exceptions">
     for service in job.plan.network.services key service {
       if catalog.part_for(service) is not none { continue }
-      <ServiceRow service={service} purpose={listed(service.needs.map(connection_title))}/>
+      <ServiceRow service={service}/>
     }
   </ul>
   <NewException/>
@@ -43,7 +44,7 @@ table icon_for(standing: Standing) -> icons.Drawing {
   :unavailable => icons.ban
 }
 
-view ServiceRow(service: Service, purpose: Str) {
+view ServiceRow(service: Service, purpose: Str = "") {
   live standing: Standing = if job.plan.network.services.has(service) {
     :fitted
   } else if job.unavailable.has(service) {
@@ -65,7 +66,8 @@ view ServiceRow(service: Service, purpose: Str) {
     <Icon name={icon_for(@standing)}/>
     <div>
       <strong>{service.name}</strong>
-      <small>{purpose}</small>
+      if not purpose.is_empty() { <small>{purpose}</small> }
+      for line in openings(service) { <small class="opening">{line}</small> }
       if job.unavailable.get(service) is some(breach) {
         <small class="reason">{refusal(breach)}</small>
       }
@@ -78,4 +80,12 @@ view ServiceRow(service: Service, purpose: Str) {
       {@standing.verb}
     </button>
   </li>
+}
+
+// A line for each pair of devices that the service joins, with all of its ports.
+fn openings(service: Service) -> List<Text> {
+  distinct(service.needs.map(need => {
+    alike = service.needs.filter(other => other.from == need.from and other.to == need.to)
+    "{need.from.label} → {need.to.label}, {alike.map(port_of).join(", ")}"
+  }))
 }

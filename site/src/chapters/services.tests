@@ -37,3 +37,14 @@ test "a double click fits a part, and doesn't remove it again" {
   tab.double_click("Fit Casting to the TV")
   expect tab.is_visible("Remove Casting to the TV")
 }
+
+test "a part lists what it opens" {
+  tab = open_tab("/")
+  tab.click("Services")
+  expect tab.texts(css(".opening"))[..4] == [
+    "Guests → Internet, tcp/443, tcp/80, udp/53",
+    "Guests → Printer, tcp/631",
+    "Guests → Internet, tcp/443",
+    "Printer → Cloud office, tcp/993",
+  ]
+}

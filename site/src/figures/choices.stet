@@ -51,6 +51,9 @@ pub view Remedies(draft: Draft, edit preview: Remedy) {
 
 view RemedyButton(draft: Draft, remedy: Remedy, outcome: Str, edit preview: Remedy) {
   live hops = draft.hops_cut_by(remedy).map(position => "hop {position + 1}")
+  live goes_further =
+    draft.partial_cuts().any(cut => cut.size < remedy.size and cut.all(step => remedy.has(step)))
+  live others: List<Text> = if @goes_further { ["another route that isn't drawn"] } else { [] }
 
   <Choice
     icon={
@@ -61,7 +64,7 @@ view RemedyButton(draft: Draft, remedy: Remedy, outcome: Str, edit preview: Reme
       }
     }
     title={order_for(remedy)}
-    detail="Cuts {listed(@hops)}, then {outcome}."
+    detail="Cuts {listed(@hops + @others)}, then {outcome}."
     on.pointerenter={@preview = remedy}
     on.focus={@preview = remedy}
     on.pointerleave={@preview = []}

@@ -49,7 +49,7 @@ pub view Overview() {
       </p>
     }
   }
-  if not job.unavailable.is_empty() { <RuledOut/> }
+  if @source is none and not job.unavailable.is_empty() { <RuledOut/> }
 }
 
 fn reach_summary(source: Device, routes: [List<Device>]) -> Text {
@@ -57,10 +57,8 @@ fn reach_summary(source: Device, routes: [List<Device>]) -> Text {
     return "{capitalized(source.noun)} can't reach anything else."
   }
 
-  ends = routes.map(
-    route => "{route[route.size - 1].noun} in {(route.size - 1).with_noun("hop", "hops")}"
-  )
-  "{capitalized(source.noun)} can reach {listed(ends)}, and nothing else."
+  ends = routes.map(route => "{route[route.size - 1].noun}")
+  "{capitalized(source.noun)} can reach {listed(ends)}. The numbers count hops."
 }
 
 view RuledOut() {

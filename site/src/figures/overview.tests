@@ -16,7 +16,7 @@ test "a separation in force shows where its source stops" {
   tab = open_tab("/")
   tab.click("Show: Guests must never reach the payment terminals")
   expect tab.texts(css("#reach"))
-    == ["Guests can reach the TV screens in 1 hop and the internet in 1 hop, and nothing else."]
+    == ["Guests can reach the TV screens and the internet. The numbers count hops."]
   tab.click("Show: The camera vendor must never reach the door locks")
   expect tab.texts(css("#reach")) == ["The camera vendor can't reach anything else."]
 

@@ -25,7 +25,7 @@
   --background: var(--paper);
   --card: var(--paper);
   --popover: var(--paper);
-  --secondary: light-dark(#ebe3cd, #27405f);
+  --secondary: light-dark(#f0e9d6, #27405f);
   --accent: var(--secondary);
 }
 

@@ -1,4 +1,13 @@
+import json
 import test_tabs { css, open_tab }
+import ./drawing/ring { Ring }
+import ./rules/catalog
+import ./rules/devices { Device }
+import ./rules/network { Network }
+import ./rules/plan { Plan }
+import ./rules/samples
+import ./rules/separations { Separation }
+import ./rules/sites { Site }
 
 test "the hotel is drawn with its devices, its zones and a wire for each pair that's joined"
     with test_tabs {
@@ -21,4 +30,43 @@ test "the chapters lead on from one another, and each fits a phone" with test_ta
   }
 
   expect tab.is_visible("Try it on the bench") and not tab.overflows_horizontally(css("html"))
+}
+
+test "the first wire runs from the guests to the internet" with test_tabs {
+  wire = Ring(samples.hotel.plan).wire(:guests, :internet) else panic("both are on the ring")
+  path = open_tab("/").attribute(css(".plate + .wire path"), "d") else ""
+  expect path.starts_with("M{wire.start.pair()}") and path.ends_with(wire.end.pair())
+}
+
+// Every part is fitted, every device is kept from the tablets, and one more separation is waiting.
+fn crowded_site() -> Site {
+  everything = Network {
+    ..samples.hotel.plan.network,
+    services: catalog.parts.map(part => part.service),
+  }
+
+  kept = Device.all.filter(from => from != :tablets).map(from => Separation { from, to: :tablets })
+  Site {
+    name: "Grand Hotel",
+    plan: Plan(everything, kept + [Separation { from: :guests, to: :terminals }]),
+  }
+}
+
+test "a site with every part fitted shows its whole sheet, and can still be mended" with test_tabs {
+  set_time_limit(120s)
+  tab = open_tab("/")
+  tab.store(:local, "site", json.encode(crowded_site()))
+  tab.click("Sheet and bench")
+  expect tab.count(css(".note")) == 21 + 44 + 5 + 1  // Separations, needs, zones and the rest.
+  tab.click("Separations")
+  tab.click("Resolve: Guests must never reach the payment terminals")
+  tab.click(css(".choice:first-of-type"))
+  expect tab.count(css(".separation")) == 22 and tab.count(css(".waiting")) == 0
+}
+
+test "no amount of poking about breaks the page" with test_tabs {
+  set_time_limit(120s)
+  tab = open_tab("/")
+  tab.click(each("Separations", "Services", "Zones", "Sheet and bench"))
+  tab.run_random_steps(40)
 }

@@ -25,7 +25,7 @@ pub fn Plan.new(take network: Network, separations: [Separation]) -> Plan {
   Plan { network, in_force, waiting }
 }
 
-pub fn Plan.separations(self) -> List<Separation> { @in_force + @waiting }
+pub fn Plan.separations(self) -> List<Separation> { copy @in_force + copy @waiting }
 
 pub fn Plan.has(self, separation: Separation) -> Bool {
   @in_force.has(separation) or @waiting.has(separation)
@@ -48,7 +48,7 @@ pub fn Plan.apply(edit self, changes: [Change]) -> Bool {
   claim every separation: Separation { @has(separation) == (old self).has(separation) }
 
   if @breach_after(changes) is not none { return false }
-  self = Plan(after_changes(@network, changes), @separations())
+  self = Plan(after_changes(copy @network, changes), @separations())
   true
 }
 

@@ -38,6 +38,9 @@ pub proof fn removing_a_service_leaves_the_others_working(
   require identical(after.network, after_changes(before.network, [:give_up(removed)]))
   require before.network.services.has(other) and other != removed
   claim every need in other.needs { permits(write_sheet(after), need) }
+  claim not after.network.services.has(removed)
+
+  fitted_services_work(after, other)
 }
 
 pub proof fn removing_a_service_is_never_refused(plan: Plan, service: Service) {

@@ -24,6 +24,10 @@ pub fn routes_from(plan: Plan, from: Device) -> List<List<Device>> {
 
 // The parts that would complete a forbidden route, each with that route.
 pub fn ruled_out(plan: Plan) -> Map<Service, Breach> {
+  claim every part in catalog.parts {
+    result.has(part.service) == (plan.breach_after([:fit(part.service)]) is not none)
+  }
+
   var found = Map<Service, Breach>()
   for part in catalog.parts {
     if plan.breach_after([:fit(part.service)]) is some(breach) { found[part.service] = breach }

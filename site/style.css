@@ -25,8 +25,9 @@
   --background: var(--paper);
   --card: var(--paper);
   --popover: var(--paper);
-  --secondary: light-dark(#f0e9d6, #27405f);
+  --secondary: light-dark(#f0e9d6, #213956);
   --accent: var(--secondary);
+  --input: light-dark(#7d7768, #7f95b5);
 }
 
 @media screen {

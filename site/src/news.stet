@@ -1,16 +1,18 @@
 // Tells the installer about the effects of a change that she might not have expected.
 import ./rules/lists { distinct }
+import ./rules/network { Service }
 import ./rules/plan { Plan }
 import ./rules/survey { ruled_out, services_needing }
 import ./wording { listed, separation_title }
 
 pub fn side_effects(before: Plan, after: Plan) -> List<Text> {
   enforced = after.in_force.filter(separation => before.waiting.has(separation))
+  (was_out, is_out) = (ruled_out(before).keys(), ruled_out(after).keys())
   [
     sentence("Now in force:", enforced.map(separation_title)),
     sentence("Shared rules stay for", sharing_removed_rules(before, after)),
-    sentence("Now unavailable:", only_ruled_out_in(after, before)),
-    sentence("Now available:", only_ruled_out_in(before, after)),
+    sentence("Now unavailable:", names_except(is_out, was_out + before.network.services)),
+    sentence("Now available:", names_except(was_out, is_out + after.network.services)),
   ].filter_map(line => line)
 }
 
@@ -18,12 +20,8 @@ fn sentence(opening: Str, names: [Text]) -> Text? {
   if names.is_empty() { none } else { "{opening} {listed(names)}." }
 }
 
-fn only_ruled_out_in(plan: Plan, other: Plan) -> List<Text> {
-  elsewhere = ruled_out(other)
-  services = ruled_out(plan)
-    .keys()
-    .filter(service => not elsewhere.has(service) and not other.network.services.has(service))
-  services.map(service => service.name)
+fn names_except(services: [Service], left_out: [Service]) -> List<Text> {
+  services.filter(service => not left_out.has(service)).map(service => service.name)
 }
 
 fn sharing_removed_rules(before: Plan, after: Plan) -> List<Text> {

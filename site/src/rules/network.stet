@@ -49,6 +49,31 @@ pub fn Network.joins(self, from: Device, to: Device) -> Bool {
   @share_zone(from, to) or @services.any(service => service.joins(from, to))
 }
 
+// The devices that are one hop on from `from`, found in a single pass over the services.
+pub fn Network.neighbors(self, from: Device) -> List<Device> {
+  claim every to: Device { result.has(to) == @joins(from, to) }
+
+  zone = @zone_of(from)
+  var found = if zone == :own { List<Device>() } else { @members(zone) }
+  for at, service in @services {
+    invariant every to: Device {
+      found.has(to) == (@share_zone(from, to) or @services[..at].any(done => done.joins(from, to)))
+    }
+
+    service.add_destinations(from, edit found)
+  }
+
+  found
+}
+
+fn Service.add_destinations(self, from: Device, edit found: List<Device>) {
+  claim every to: Device { found.has(to) == ((old found).has(to) or @joins(from, to)) }
+
+  for need in @needs {
+    if need.from.stands_for(from) { found.push(need.to) }
+  }
+}
+
 pub fn Network.services_joining(self, from: Device, to: Device) -> List<Service> {
   @services.filter(service => service.joins(from, to))
 }

@@ -32,12 +32,13 @@ pub fn find_route(network: Network, from: Device, to: Device) -> List<Device>? {
 
     here = reached[done]
     if here == to { return routes[done] }
+    nearby = network.neighbors(here)
     for at, next in Device.all {
       invariant every tried in Device.all[..at] {
         if network.joins(here, tried) { reached.has(tried) }
       }
 
-      if not reached.has(next) and network.joins(here, next) {
+      if nearby.has(next) and not reached.has(next) {
         reached.push(next)
         routes.push(routes[done] + [next])
       }

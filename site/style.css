@@ -25,7 +25,7 @@
   --background: var(--paper);
   --card: var(--paper);
   --popover: var(--paper);
-  --secondary: light-dark(#f0e9d6, #213956);
+  --secondary: light-dark(#f0e9d6, #203753);
   --accent: var(--secondary);
   --input: light-dark(#7d7768, #7f95b5);
 }

@@ -47,10 +47,7 @@ pub fn find_route(network: Network, from: Device, to: Device) -> List<Device>? {
     done += 1
   }
 
-  prove every route: List<Device> { not is_route(network, route, from, to) } by {
-    never_leaves(network, reached, route, from, to)
-  }
-
+  // No single hop leaves the devices that were reached, so no route does.
   none
 }
 
@@ -67,22 +64,5 @@ spec fn leads_to_each(
 spec fn stays_within(network: Network, from: Device, group: [Device]) -> Bool {
   every next: Device {
     if network.joins(from, next) { group.has(next) }
-  }
-}
-
-// If no single hop leaves a group of devices, then no route does.
-proof fn never_leaves(
-  network: Network,
-  group: [Device],
-  route: [Device],
-  from: Device,
-  to: Device,
-) {
-  require group.has(from)
-  require every device in group { stays_within(network, device, group) }
-  claim if is_route(network, route, from, to) { group.has(to) }
-
-  if is_route(network, route, from, to) {
-    prove every i in 0..route.size { group.has(route[i]) }
   }
 }

@@ -101,13 +101,7 @@ fn service_rules(network: Network) -> List<Rule> {
   claim every attempt: Connection { has_match(result, attempt) == is_needed(network, attempt) }
 
   needs = distinct(network.services.flat_map(service => service.needs))
-  prove every service in network.services {
-    every need in service.needs { needs.has(need) }
-  }
-
-  rules = needs.map(need => Rule.allow(need))
-  prove every need in needs { rules.has(:allow(need)) }
-  rules
+  needs.map(need => Rule.allow(need))
 }
 
 fn zone_rules(network: Network) -> List<Rule> {

@@ -33,3 +33,13 @@ test "a separation that a route breaks waits, and can be withdrawn" {
   tab.click("Withdraw: The cameras must never reach the office PC")
   expect tab.count(css(".separation")) == 3 and tab.count(css(".separation.waiting")) == 0
 }
+
+test "a double click withdraws one separation, and not the one that takes its place" {
+  tab = open_tab("/")
+  first = "Withdraw: Guests must never reach the payment terminals"
+
+  // Asking for a box moves the test to a real browser, where the rows shift under the pointer.
+  _ = tab.bounding_box(first)
+  tab.double_click(first)
+  expect tab.count(css(".separation")) == 2
+}

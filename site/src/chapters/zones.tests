@@ -18,6 +18,7 @@ test "a zone that would complete a route is unavailable, and choosing it shows w
   expect tab.has_text("Zone for guests", "Guest zone")
   expect tab.texts(css(".callouts p"))[0]
     == "Both would be in the Office zone, with no firewall between them."
+  expect tab.texts(css(".zone-name")) == ["Office zone", "Payments zone"]
   tab.click("Give the front desk its own zone")
   expect tab.has_text("Zone for guests", "Office zone")
   expect tab.has_text("Zone for the front desk", "Own zone")

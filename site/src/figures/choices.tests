@@ -55,3 +55,12 @@ test "with two routes, she can cut one at a time" {
   tab.click("Give up “Video of forced doors”")
   expect tab.count(css(".separation.waiting")) == 0
 }
+
+test "an alternative that's ruled out too isn't offered" {
+  tab = open_tab("/")
+  tab.type("Starting from", "Printer")
+  tab.type("Never reach", "Cloud office")
+  tab.click("Declare")
+  tab.click("Trace the route for Guest printing")
+  expect tab.count(css(".choice")) == 3
+}

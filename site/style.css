@@ -25,7 +25,7 @@
   --background: var(--paper);
   --card: var(--paper);
   --popover: var(--paper);
-  --secondary: light-dark(#f0e9d6, #203753);
+  --secondary: light-dark(#f0e9d6, #1a2e4c);
   --accent: var(--secondary);
   --input: light-dark(#7d7768, #7f95b5);
 }
@@ -61,6 +61,7 @@
 h2, h3, p { margin: 0 }
 h2 { font: 700 1.5rem/1.15 var(--font-heading) }
 h3 { font: 700 .95rem/1.2 var(--font-heading); letter-spacing: .08em; text-transform: uppercase }
+button:not(.plain, .ghost, .primary, [role]) { border: 1px solid var(--faint) }
 .lead { color: var(--muted-foreground) }
 .nothing { padding: 1.25rem; border: 1px dashed var(--muted-foreground); color: var(--muted-foreground); text-align: center }
 

@@ -5,18 +5,9 @@
 b { color: var(--red) }
 b.term { font-weight: 700 }
 b.allow { color: var(--green) }
-.note { color: var(--muted-foreground); font-size: .8rem; overflow-wrap: anywhere }
+.note { display: block; min-width: 10rem; color: var(--muted-foreground); font-size: .8rem; overflow-wrap: anywhere }
 .rules :global(tr) { --row-background: var(--paper) }
-
-@media print, (min-width: 701px) {
-  .rules :global(:is(td, th)) { height: auto; padding: .25rem .5rem; line-height: 1.25 }
-}
-
-/* On a phone each rule is a card, with its note on a line of its own. */
-@media screen and (max-width: 700px) {
-  .term { font-size: .75rem; white-space: nowrap }
-  .rules :global(td:has(.note)) { grid-column: 1 / -1; flex-basis: 100% }
-}
+.rules :global(:is(td, th)) { height: auto; padding: .25rem .5rem; line-height: 1.25 }
 
 @media screen {
   .rules :global(tr:has(.marked)) { --row-background: color-mix(in srgb, var(--yellow) 30%, var(--paper)) }

@@ -7,8 +7,8 @@ import ../job
 import ../notation { how_to_read, sheet_text, warning_about, zone_lines }
 
 const columns = [
-  data_table.column("number", "No.", sortable: false, cell_class: "card-top"),
-  data_table.column("verdict", "Action", sortable: false, cell_class: "card-top"),
+  data_table.column("number", "No.", sortable: false),
+  data_table.column("verdict", "Action", sortable: false),
   data_table.column("from", "From", sortable: false),
   data_table.column("to", "To", sortable: false),
   data_table.column("traffic", "Traffic", sortable: false),
@@ -51,7 +51,7 @@ view Rules(marked: Int?) {
     @last_marked = marked
   }
 
-  <data_table.Table table={@table} label="Rules" class="rules">
+  <data_table.Table table={@table} label="Rules" class="rules" cards={false}>
     view cell(line, field) {
       match field {
         "number" => <span id="rule-{line.number}" class="term" class.marked={marked == line.number}>

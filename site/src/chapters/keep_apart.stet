@@ -54,12 +54,11 @@ view SeparationRow(separation: Separation) {
         <Icon name={icons.route}/>
       </button>
     }
-    // A double click mustn't also withdraw the row that moves up into this one's place.
     <button
       class="ghost icon small"
       aria-label="Withdraw: {@title}"
       data-tip="Withdraw"
-      on.click={if event.click_count < 2 { job.withdraw(separation) }}
+      on.click={job.withdraw(separation)}
     >
       <Icon name={icons.x}/>
     </button>

@@ -45,3 +45,40 @@ test "a site that's saved to a file can be opened again, and another file change
   tab.type(css("input[type=file]"), "hotel.json")
   expect tab.value("Site name") == "Harbor View Hotel" and tab.count(css(".separation")) == 4
 }
+
+// This is just as the page saved it in January 2027.
+const old_hostel: Str = embed "rules/old_saves/hostel.json"
+
+test "an old save opens whole, from the browser's storage or from a file" {
+  tab = open_tab("/")
+  if each(true, false) {
+    tab.store(:local, "site", old_hostel, is_heard: false)
+    tab.reload()
+  } else {
+    tab.add_file("hostel.json", "application/json", old_hostel)
+    tab.click("Sites")
+    tab.type(css("input[type=file]"), "hostel.json")
+  }
+
+  expect tab.value("Site name") == "Old Mill Hostel, as inherited"
+  expect tab.count(css(".separation")) == 3
+  expect tab.texts(css(".waiting strong")) == [
+    "Guests must never reach the payment terminals",
+    "The heating engineer must never reach the door locks",
+  ]
+
+  // A part that the catalog no longer knew would be listed among her own exceptions.
+  tab.click("Services")
+  expect tab.count(css(".fitted")) == 12
+  expect tab.count(css(".entries:not([aria-label=Exceptions]) .fitted")) == 12
+  tab.click("Sheet and bench")
+  expect tab.texts(css(".zone-lines li")) == [
+    "ZONE guest-zone = guests, tv-screens",
+    "ZONE office-zone = file-server, office-pc, front-desk",
+    "ZONE payments-zone = till, payment-terminals",
+    "ZONE security-zone = cameras, video-recorder",
+    "ZONE building-zone = door-locks, heating",
+    "ZONE printer-alone = printer",
+  ]
+  expect tab.count(css(".note")) == 1 + 18 + 5 + 1  // Separations, needs, zones and the rest.
+}

@@ -1,7 +1,73 @@
+import ./devices { Device, Zone }
 import ./helpers { link }
-import ./network { Network, Service }
+import ./network { Network, Service, tcp, udp }
 import ./samples
 import ./separations { Separation }
+
+// The files in old_saves/ stand for those that installers already have, so never edit or regenerate
+// one. If the format changes, add another.
+const every_name_file: Str = embed "old_saves/every_name.json"
+
+test "an old file that names every device, zone and protocol loads as the site that it was" {
+  loaded = json.decode<Site>(every_name_file)
+  expect loaded.name == `L'Étoile "Annex" ☆`
+  places: List<(Zone, List<Device>)> = [
+    (:guest, [:guests, :screens]),
+    (:office, [:file_server, :office_pc, :front_desk]),
+    (:staff, [:tablets]),
+    (:payments, [:till, :terminals]),
+    (:security, [:cameras, :recorder]),
+    (:building, [:locks]),
+    (:own, [:printer, :heating]),
+  ]
+
+  for (zone, members) in places {
+    expect Device.all.filter(device => loaded.plan.network.zones.get(device) == zone) == members
+  }
+
+  expect loaded.plan.network.services == [
+    Service {
+      name: "Calls",
+      needs: [tcp(:phones, :phone_carrier, 5061), udp(:phone_carrier, :phones, 5004)],
+    },
+    Service {
+      name: "Support",
+      needs: [udp(:heating_engineer, :heating, 1), tcp(:it_support, :office_pc, 65535)],
+    },
+    Service { name: "Support", needs: [tcp(:internet, :recorder, 22)] },
+    Service {
+      name: "Réservations",
+      needs: [tcp(:front_desk, :bookings, 443), tcp(:printer, :cloud_office, 587)],
+    },
+  ]
+  expect loaded.plan.in_force == [
+    Separation { from: :guests, to: :terminals },
+    Separation { from: :heating_engineer, to: :printer },
+    Separation { from: :card_processor, to: :front_desk },
+  ]
+  expect loaded.plan.waiting == [
+    Separation { from: :camera_vendor, to: :cameras },
+    Separation { from: :it_support, to: :bookings },
+  ]
+}
+
+test "a file with a mistake in it is refused, and not loaded in part" {
+  separation = `{"from": "guests", "to": "terminals"},`
+  service = `{"name": "Twice", "needs": []},`
+  for (right, wrong) in [
+    ("65535", "65536"),
+    (`"port": 1}`, `"port": 0}`),
+    (`"udp"`, `"icmp"`),
+    (`"till"`, `"toaster"`),
+    (`"staff"`, `"cellar"`),
+    (`"separations"`, `"apart"`),
+    (`"to": "terminals"`, `"to": "guests"`),
+    (separation, separation + separation),
+    (`"services": [`, `"services": [` + service + service),
+  ] {
+    expect json.try_decode<Site>(every_name_file.replace(right, wrong)) is none
+  }
+}
 
 test "every sample reads back as it was saved" {
   for saved in samples.samples { expect json.try_decode<Site>(json.encode(saved)) == saved }

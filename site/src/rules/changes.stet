@@ -13,8 +13,39 @@ pub fn after_change(take network: Network, change: Change) -> Network {
   }
 }
 
+// Each service and each device ends up as the last change that names it says, or else as it was.
 pub fn after_changes(take network: Network, changes: [Change]) -> Network {
+  claim every service: Service {
+    result.services.has(service) == is_fitted_after(network, changes, service)
+  }
+
+  claim every device: Device {
+    result.zones.get(device) == place_after(network, changes, device)
+  }
+
+  claim if changes is [only] {
+    after_change(network, only) returns _ and identical(result, after_change(network, only))
+  }
+
   var changed = network
   for change in changes { changed = after_change(changed, change) }
   changed
+}
+
+pub spec fn is_fitted_after(network: Network, changes: [Change], service: Service) -> Bool {
+  last = changes.last() else return network.services.has(service)
+  match last {
+    :fit(named) if named == service => true
+    :give_up(named) if named == service => false
+    else => is_fitted_after(network, changes[..changes.size - 1], service)
+  }
+}
+
+pub spec fn place_after(network: Network, changes: [Change], device: Device) -> Zone? {
+  last = changes.last() else return network.zones.get(device)
+  match last {
+    :move(named, zone) if named == device => zone
+    :unplug(named) if named == device => none
+    else => place_after(network, changes[..changes.size - 1], device)
+  }
 }

@@ -49,6 +49,12 @@ pub fn Network.joins(self, from: Device, to: Device) -> Bool {
   @share_zone(from, to) or @services.any(service => service.joins(from, to))
 }
 
+pub spec fn Network.has_no_hop_beyond(self, other: Network) -> Bool {
+  every from: Device {
+    every to: Device { other.joins(from, to) or not @joins(from, to) }
+  }
+}
+
 // The devices that are one hop on from `from`, found in a single pass over the services.
 pub fn Network.neighbors(self, from: Device) -> List<Device> {
   claim every to: Device { result.has(to) == @joins(from, to) }
@@ -103,12 +109,24 @@ pub fn Network.without_service(take self, service: Service) -> Network {
 }
 
 pub fn Network.with_device(take self, device: Device, zone: Zone) -> Network {
+  claim every other: Device {
+    result.zones.get(other) == if other == device { some(zone) } else { @zones.get(other) }
+  }
+
+  claim identical(result.services, @services)
+
   var changed = self
   changed.zones[device] = zone
   changed
 }
 
 pub fn Network.without_device(take self, device: Device) -> Network {
+  claim every other: Device {
+    result.zones.get(other) == if other == device { none } else { @zones.get(other) }
+  }
+
+  claim identical(result.services, @services)
+
   var changed = self
   _ = changed.zones.swap_remove(device)
   changed

@@ -1,11 +1,11 @@
 // What the installer can count on, worded from her side. Nothing here runs: it's all proved.
 import ./changes { after_changes }
-import ./devices { Device }
-import ./network { Connection, Service }
+import ./devices { Device, Zone }
+import ./network { Connection, Network, Service }
 import ./plan { Plan }
 import ./routes { is_route }
-import ./separations { Separation, keeps_all }
-import ./sheet { permits, write_sheet }
+import ./separations { Separation, closing_hops_breaks_nothing }
+import ./sheet { is_needed, permits, write_sheet }
 
 // An intruder who hops from each of these devices to the next, by any connections that the sheet
 // permits, never ends up across a separation.
@@ -45,4 +45,49 @@ pub proof fn removing_a_service_leaves_the_others_working(
 
 pub proof fn removing_a_service_is_never_refused(plan: Plan, service: Service) {
   claim plan.breach_after([:give_up(service)]) is none
+
+  after = after_changes(plan.network, [:give_up(service)])
+  closing_hops_breaks_nothing(plan.network, after, plan.in_force)
+}
+
+pub proof fn a_move_changes_just_that_device(before: Network, device: Device, zone: Zone) {
+  spec after = after_changes(before, [:move(device, zone)])
+  claim device.is_outside or after.zone_of(device) == zone
+  claim differs_only_at(before, after, device)
+}
+
+pub proof fn unplugging_changes_just_that_device(before: Network, device: Device) {
+  spec after = after_changes(before, [:unplug(device)])
+  claim not after.zones.has(device)
+  claim differs_only_at(before, after, device)
+}
+
+spec fn differs_only_at(before: Network, after: Network, device: Device) -> Bool {
+  identical(after.services, before.services)
+    and (every other: Device {
+      other == device or after.zones.get(other) == before.zones.get(other)
+    })
+}
+
+pub proof fn unplugging_is_never_refused(plan: Plan, device: Device) {
+  claim plan.breach_after([:unplug(device)]) is none
+
+  after = after_changes(plan.network, [:unplug(device)])
+  closing_hops_breaks_nothing(plan.network, after, plan.in_force)
+}
+
+// Fitting a service opens what it needs, and nothing else.
+pub proof fn a_service_opens_only_its_needs(
+  before: Plan,
+  after: Plan,
+  service: Service,
+  attempt: Connection,
+) {
+  require identical(after.network, after_changes(before.network, [:fit(service)]))
+  claim permits(write_sheet(after), attempt)
+    == (permits(write_sheet(before), attempt) or service.needs.any(need => need.covers(attempt)))
+
+  prove after.network.services.has(service)
+  prove is_needed(after.network, attempt)
+    == (is_needed(before.network, attempt) or service.needs.any(need => need.covers(attempt)))
 }

@@ -17,6 +17,15 @@ pub spec fn keeps_all(network: Network, separations: [Separation]) -> Bool {
   every separation in separations { keeps(network, separation) }
 }
 
+pub proof fn closing_hops_breaks_nothing(
+  before: Network,
+  after: Network,
+  separations: [Separation],
+) {
+  require after.has_no_hop_beyond(before) and keeps_all(before, separations)
+  claim keeps_all(after, separations)
+}
+
 pub fn Separation.holds_in(self, network: Network) -> Bool {
   claim result == keeps(network, self)
 

@@ -13,16 +13,8 @@ pub fn after_change(take network: Network, change: Change) -> Network {
   }
 }
 
-// Each service and each device ends up as the last change that names it says, or else as it was.
 pub fn after_changes(take network: Network, changes: [Change]) -> Network {
-  claim every service: Service {
-    result.services.has(service) == is_fitted_after(network, changes, service)
-  }
-
-  claim every device: Device {
-    result.zones.get(device) == place_after(network, changes, device)
-  }
-
+  claim is_outcome(network, changes, result)
   claim if changes is [only] {
     after_change(network, only) returns _ and identical(result, after_change(network, only))
   }
@@ -30,6 +22,16 @@ pub fn after_changes(take network: Network, changes: [Change]) -> Network {
   var changed = network
   for change in changes { changed = after_change(changed, change) }
   changed
+}
+
+// Each service and each device ends up as the last change that names it says, or else as it was.
+pub spec fn is_outcome(before: Network, changes: [Change], after: Network) -> Bool {
+  (every service: Service {
+    after.services.has(service) == is_fitted_after(before, changes, service)
+  })
+    and (every device: Device {
+      after.zones.get(device) == place_after(before, changes, device)
+    })
 }
 
 pub spec fn is_fitted_after(network: Network, changes: [Change], service: Service) -> Bool {

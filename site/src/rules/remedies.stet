@@ -1,5 +1,9 @@
 // Works out what could be given up to get something that a separation stands in the way of.
 import ./changes { Change, after_changes }
+import ./concessions {
+  all_concessions, are_concessions, concedes_more, conceding_leaves_less,
+  cutting_a_hop_concedes_more, left_to_concede, stays_open,
+}
 import ./devices { Device }
 import ./lists { distinct }
 import ./network { Network }
@@ -42,6 +46,7 @@ spec fn is_mended(draft: Draft, remedy: [Change]) -> Bool {
 pub fn Draft.remedies(self) -> List<Remedy> {
   // A remedy cuts every forbidden route, and not just the one that's drawn.
   claim every remedy in result { is_mended(self, remedy) }
+  claim terminates
 
   var found = List<Remedy>()
   for cut in @next_cuts([]) {
@@ -74,12 +79,19 @@ fn cost(concessions: [Change]) -> (Int, Int) {
 
 // Goes on cutting until no forbidden route is left. It's none if some route can't be cut.
 fn Draft.completed(self, take start: Remedy) -> Remedy? {
+  proved require are_concessions(start)
+  claim terminates
   claim if result is some(remedy) { is_mended(self, remedy) }
 
   var concessions = start
   while @breach(concessions) is not none {
+    invariant are_concessions(concessions)
+    decreases left_to_concede(all_concessions(@network), concessions)
+
     cuts = @next_cuts(concessions)
-    concessions += try cuts.min_by(cut => (@breach(copy concessions + cut) is not none, cost(cut)))
+    best = try cuts.min_by(cut => (@breach(copy concessions + cut) is not none, cost(cut)))
+    proof conceding_leaves_less(all_concessions(@network), concessions, best)
+    concessions += best
   }
 
   concessions
@@ -100,15 +112,36 @@ fn Draft.trimmed(self, remedy: Remedy) -> Remedy {
 
 // The ways to cut a forbidden route that's still open after these concessions.
 fn Draft.next_cuts(self, concessions: [Change]) -> List<Remedy> {
+  proved require are_concessions(concessions)
+  claim every cut in result {
+    are_concessions(cut) and concedes_more(@network, concessions, cut)
+  }
+
   route = (@breach(concessions) else return []).route
   network = after_changes(@network, concessions)
   var cuts = List<Remedy>()
-  for i in 1..route.size { cuts.append(cuts_of_hop(network, route[i - 1], route[i])) }
+  for i in 1..route.size {
+    invariant every cut in cuts {
+      are_concessions(cut) and concedes_more(@network, concessions, cut)
+    }
+
+    ways = cuts_of_hop(network, route[i - 1], route[i])
+    prove every cut in ways { concedes_more(@network, concessions, cut) } by {
+      cutting_a_hop_concedes_more(@network, concessions, network, cut, route[i - 1], route[i])
+    }
+
+    cuts.append(ways)
+  }
+
   cuts.filter(cut => not cut.any(concession => @wanted.any(change => undoes(concession, change))))
 }
 
 // A hop is only cut once every service across it has gone, and its ends are in different zones.
 fn cuts_of_hop(network: Network, from: Device, to: Device) -> List<Remedy> {
+  claim every cut in result {
+    are_concessions(cut) and not stays_open(network, cut, from, to)
+  }
+
   losses = network.services_joining(from, to).map(service => Change.give_up(service))
   if not network.share_zone(from, to) { return [losses] }
   [[Change.move(from, :own)] + losses, [Change.move(to, :own)] + losses]

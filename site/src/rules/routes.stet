@@ -19,6 +19,8 @@ pub spec fn is_cut_off(network: Network, from: Device, to: Device) -> Bool {
 pub fn find_route(network: Network, from: Device, to: Device) -> List<Device>? {
   claim if result is some(route) { is_route(network, route, from, to) }
   claim (result is none) == is_cut_off(network, from, to)
+  claim terminates
+  claim never panics
 
   var reached: List<Device> = [from]
   var routes: List<List<Device>> = [[from]]
@@ -29,6 +31,9 @@ pub fn find_route(network: Network, from: Device, to: Device) -> List<Device>? {
     invariant every i in 0..done {
       reached[i] != to and stays_within(network, reached[i], reached)
     }
+
+    // No device is reached twice, so the search runs out of them.
+    invariant reached.all_distinct(device => device) and reached.size <= Device.all.size
 
     here = reached[done]
     if here == to { return routes[done] }
@@ -44,6 +49,7 @@ pub fn find_route(network: Network, from: Device, to: Device) -> List<Device>? {
       }
     }
 
+    proof pigeonhole(reached, device => device, Device.all)
     done += 1
   }
 

@@ -15,6 +15,7 @@ pub fn after_change(take network: Network, change: Change) -> Network {
 
 pub fn after_changes(take network: Network, changes: [Change]) -> Network {
   claim is_outcome(network, changes, result)
+  claim if changes.is_empty() { identical(result, network) }
   claim if changes is [only] {
     after_change(network, only) returns _ and identical(result, after_change(network, only))
   }
@@ -49,5 +50,15 @@ pub spec fn place_after(network: Network, changes: [Change], device: Device) -> 
     :move(named, zone) if named == device => zone
     :unplug(named) if named == device => none
     else => place_after(network, changes[..changes.size - 1], device)
+  }
+}
+
+// Whether the network is as this change asks.
+pub spec fn is_made(network: Network, change: Change) -> Bool {
+  match change {
+    :fit(service) => network.services.has(service)
+    :give_up(service) => not network.services.has(service)
+    :move(device, zone) => network.zones.get(device) == zone
+    :unplug(device) => not network.zones.has(device)
   }
 }

@@ -3,8 +3,9 @@ import ./changes { after_changes }
 import ./devices { Device, Zone }
 import ./network { Connection, Network, Service }
 import ./plan { Plan }
+import ./remedies { Draft, grants }
 import ./routes { is_route }
-import ./separations { Separation, closing_hops_breaks_nothing }
+import ./separations { Separation, closing_hops_breaks_nothing, keeps_all }
 import ./sheet { is_needed, permits, write_sheet }
 
 // An intruder who hops from each of these devices to the next, by any connections that the sheet
@@ -90,4 +91,34 @@ pub proof fn a_service_opens_only_its_needs(
   prove after.network.services.has(service)
   prove is_needed(after.network, attempt)
     == (is_needed(before.network, attempt) or service.needs.any(need => need.covers(attempt)))
+}
+
+// This is what the page says when it has no remedy to offer.
+pub proof fn a_service_with_no_remedy_crosses_a_separation_by_itself(plan: Plan, service: Service) {
+  require plan.breach_after([:fit(service)]) is not none
+  require Draft(plan, :change(:fit(service))).remedies().is_empty()
+  claim not keeps_all(Network { services: [service] }, plan.in_force)
+
+  prove grants(Network { services: [service] }, [:fit(service)])
+}
+
+pub proof fn a_refused_move_has_a_remedy(plan: Plan, device: Device, zone: Zone) {
+  require plan.breach_after([:move(device, zone)]) is not none
+  claim not Draft(plan, :change(:move(device, zone))).remedies().is_empty()
+
+  // At worst, the device is left alone in its zone, with no services.
+  alone = Network {}.with_device(device, zone)
+  prove grants(alone, [:move(device, zone)])
+  prove every apart in plan.in_force { apart.from != apart.to } by {
+    prove not is_route(plan.network, [apart.from], apart.from, apart.to)
+  }
+
+  prove keeps_all(alone, plan.in_force)
+}
+
+pub proof fn a_waiting_separation_has_a_remedy(plan: Plan, separation: Separation) {
+  require plan.waiting.has(separation) and separation.from != separation.to
+  claim not Draft(plan, :separation(separation)).remedies().is_empty()
+
+  prove keeps_all(Network {}, [separation])
 }

@@ -1,8 +1,8 @@
 // Works out what could be given up to get something that a separation stands in the way of.
-import ./changes { Change, after_changes }
+import ./changes { Change, after_changes, is_made }
 import ./concessions {
   all_concessions, are_concessions, concedes_more, conceding_leaves_less,
-  cutting_a_hop_concedes_more, left_to_concede, stays_open,
+  concessions_only_take_away, cutting_a_hop_concedes_more, left_to_concede, stays_open,
 }
 import ./devices { Device }
 import ./lists { distinct }
@@ -14,7 +14,16 @@ import ./separations { Breach, Separation, find_breach, keeps_all }
 pub type Wish = change(Change) | separation(Separation)
 
 // The plan as it would be if a wish were simply granted, which may break its separations.
-pub data Draft { network: Network, separations: List<Separation>, wanted: List<Change> }
+pub type Draft {
+  pub readonly network: Network,
+  pub readonly separations: List<Separation>,
+  pub readonly wanted: List<Change>,
+}
+  claim grants(@network, @wanted)
+
+pub spec fn grants(network: Network, wanted: [Change]) -> Bool {
+  every change in wanted { is_made(network, change) }
+}
 
 pub fn Draft.new(plan: Plan, wish: Wish) -> Draft {
   match wish {
@@ -42,15 +51,34 @@ spec fn is_mended(draft: Draft, remedy: [Change]) -> Bool {
   keeps_all(after_changes(draft.network, remedy), draft.separations)
 }
 
+// Whatever else is fitted or moved, a network that has what she wants breaks a separation.
+pub spec fn is_hopeless(draft: Draft) -> Bool {
+  every network: Network {
+    if grants(network, draft.wanted) { not keeps_all(network, draft.separations) }
+  }
+}
+
+// These only give things up, and never the thing that she's asking for.
+pub spec fn is_fair(draft: Draft, remedy: [Change]) -> Bool {
+  are_concessions(remedy)
+    and (every concession in remedy {
+      every change in draft.wanted { not undoes(concession, change) }
+    })
+}
+
 // Offers a remedy for each way of cutting the first forbidden route, with the gentlest first.
 pub fn Draft.remedies(self) -> List<Remedy> {
   // A remedy cuts every forbidden route, and not just the one that's drawn.
-  claim every remedy in result { is_mended(self, remedy) }
+  claim every remedy in result { is_mended(self, remedy) and is_fair(self, remedy) }
+
+  // Where there's none, the page says that nothing she gives up would help.
+  claim if result.is_empty() { keeps_all(@network, @separations) or is_hopeless(self) }
   claim terminates
 
   var found = List<Remedy>()
-  for cut in @next_cuts([]) {
-    invariant every earlier in found { is_mended(self, earlier) }
+  for tried, cut in @next_cuts([]) {
+    invariant every earlier in found { is_mended(self, earlier) and is_fair(self, earlier) }
+    invariant if tried > 0 and found.is_empty() { is_hopeless(self) }
 
     remedy = @trimmed(@completed(cut) else continue)
     is_new = not found.any(other => other.all(concession => remedy.has(concession)))
@@ -62,6 +90,9 @@ pub fn Draft.remedies(self) -> List<Remedy> {
 
 // The ways to cut the first forbidden route that leave another one open.
 pub fn Draft.partial_cuts(self) -> List<Remedy> {
+  claim every cut in result { is_fair(self, cut) }
+  claim terminates
+
   distinct(@next_cuts([])).filter(cut => @breach(cut) is not none)
 }
 
@@ -79,13 +110,18 @@ fn cost(concessions: [Change]) -> (Int, Int) {
 
 // Goes on cutting until no forbidden route is left. It's none if some route can't be cut.
 fn Draft.completed(self, take start: Remedy) -> Remedy? {
-  proved require are_concessions(start)
+  proved require is_fair(self, start)
+  claim if result is some(remedy) {
+    is_mended(self, remedy) and is_fair(self, remedy)
+  } else {
+    is_hopeless(self)
+  }
+
   claim terminates
-  claim if result is some(remedy) { is_mended(self, remedy) }
 
   var concessions = start
   while @breach(concessions) is not none {
-    invariant are_concessions(concessions)
+    invariant is_fair(self, concessions)
     decreases left_to_concede(all_concessions(@network), concessions)
 
     cuts = @next_cuts(concessions)
@@ -100,6 +136,7 @@ fn Draft.completed(self, take start: Remedy) -> Remedy? {
 // Drops each concession that the others have made needless.
 fn Draft.trimmed(self, remedy: Remedy) -> Remedy {
   claim if is_mended(self, remedy) { is_mended(self, result) }
+  claim every concession in result { remedy.has(concession) }
 
   var needed = copy remedy
   for concession in reverse remedy {
@@ -112,20 +149,28 @@ fn Draft.trimmed(self, remedy: Remedy) -> Remedy {
 
 // The ways to cut a forbidden route that's still open after these concessions.
 fn Draft.next_cuts(self, concessions: [Change]) -> List<Remedy> {
-  proved require are_concessions(concessions)
+  proved require is_fair(self, concessions)
   claim every cut in result {
-    are_concessions(cut) and concedes_more(@network, concessions, cut)
+    is_fair(self, cut) and concedes_more(@network, concessions, cut)
   }
+
+  claim if result.is_empty() { is_mended(self, concessions) or is_hopeless(self) }
+  claim after_changes(@network, concessions) returns _
 
   route = (@breach(concessions) else return []).route
   network = after_changes(@network, concessions)
+  prove grants(network, @wanted) by { concessions_only_take_away(@network, concessions) }
   var cuts = List<Remedy>()
   for i in 1..route.size {
     invariant every cut in cuts {
-      are_concessions(cut) and concedes_more(@network, concessions, cut)
+      is_fair(self, cut) and concedes_more(@network, concessions, cut)
     }
 
-    ways = cuts_of_hop(network, route[i - 1], route[i])
+    invariant if cuts.is_empty() {
+      every k in 1..i { is_wished_for(@wanted, route[k - 1], route[k]) }
+    }
+
+    ways = @fair_cuts(network, route[i - 1], route[i])
     prove every cut in ways { concedes_more(@network, concessions, cut) } by {
       cutting_a_hop_concedes_more(@network, concessions, network, cut, route[i - 1], route[i])
     }
@@ -133,6 +178,25 @@ fn Draft.next_cuts(self, concessions: [Change]) -> List<Remedy> {
     cuts.append(ways)
   }
 
+  cuts
+}
+
+// She can't have what she wants without this hop.
+spec fn is_wished_for(wanted: [Change], from: Device, to: Device) -> Bool {
+  every network: Network {
+    if grants(network, wanted) { network.joins(from, to) }
+  }
+}
+
+fn Draft.fair_cuts(self, network: Network, from: Device, to: Device) -> List<Remedy> {
+  proved require grants(network, @wanted)
+  claim every cut in result {
+    is_fair(self, cut) and not stays_open(network, cut, from, to)
+  }
+
+  claim if result.is_empty() { is_wished_for(@wanted, from, to) }
+
+  cuts = cuts_of_hop(network, from, to)
   cuts.filter(cut => not cut.any(concession => @wanted.any(change => undoes(concession, change))))
 }
 
@@ -150,7 +214,7 @@ fn cuts_of_hop(network: Network, from: Device, to: Device) -> List<Remedy> {
 fn undoes(concession: Change, wanted: Change) -> Bool {
   match (concession, wanted) {
     (:give_up(lost), :fit(service)) => lost == service
-    (:move(isolated, _), :move(moved, _)) => isolated == moved
+    (:move(isolated, _), :move(moved, _) | :unplug(moved)) => isolated == moved
     else => false
   }
 }

@@ -11,9 +11,7 @@ import ../wording { capitalized, change_order, listed }
 // `preview` is set to the remedy that has the pointer or the focus.
 pub view Remedies(draft: Draft, edit preview: Remedy) {
   live offered = draft.remedies()
-
-  // A waiting separation can also be settled piecemeal, in ways that no remedy offers.
-  live first_steps = if draft.wanted.is_empty() { draft.partial_cuts() } else { [] }
+  live first_steps = draft.first_steps()
 
   <h3>"Remedies"</h3>
   if @offered.is_empty() {
@@ -71,7 +69,7 @@ view RemedyButton(draft: Draft, remedy: Remedy, outcome: Str, edit preview: Reme
     on.blur={@preview = []}
     on.choose={
       @preview = []
-      _ = job.apply(draft.wanted + remedy)
+      if not job.apply(draft.changes_for(remedy)) { panic("an offered remedy is never refused") }
     }
   />
 }

@@ -53,6 +53,21 @@ pub spec fn place_after(network: Network, changes: [Change], device: Device) -> 
   }
 }
 
+pub proof fn changes_add_up(before: Network, first: [Change], between: Network, then: [Change]) {
+  require is_outcome(before, first, between)
+  claim every service: Service {
+    is_fitted_after(before, first + then, service) == is_fitted_after(between, then, service)
+  }
+
+  claim every device: Device {
+    place_after(before, first + then, device) == place_after(between, then, device)
+  }
+
+  if then.size > 0 {
+    changes_add_up(before, first, between, then[..then.size - 1])
+  }
+}
+
 // Whether the network is as this change asks.
 pub spec fn is_made(network: Network, change: Change) -> Bool {
   match change {

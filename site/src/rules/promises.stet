@@ -1,9 +1,10 @@
 // What the installer can count on, worded from her side. Nothing here runs: it's all proved.
-import ./changes { after_changes }
+import ./changes { Change, after_changes, changes_add_up, is_made, is_outcome }
+import ./concessions { concessions_only_take_away, hops_after }
 import ./devices { Device, Zone }
 import ./network { Connection, Network, Service }
 import ./plan { Plan }
-import ./remedies { Draft, grants }
+import ./remedies { Draft, Remedy, Wish, grants, is_fair, is_mended }
 import ./routes { is_route }
 import ./separations { Separation, closing_hops_breaks_nothing, keeps_all }
 import ./sheet { is_needed, permits, write_sheet }
@@ -121,4 +122,59 @@ pub proof fn a_waiting_separation_has_a_remedy(plan: Plan, separation: Separatio
   claim not Draft(plan, :separation(separation)).remedies().is_empty()
 
   prove keeps_all(Network {}, [separation])
+}
+
+// This makes the same calls as a remedy's button. It isn't a lemma, since `apply` edits the plan.
+pub fn a_remedy_is_accepted_and_grants_the_wish(
+  plan: Plan,
+  wish: Wish,
+  remedy: Remedy,
+) -> ProofOnly<Bool> {
+  claim result
+
+  draft = Draft(plan, wish)
+  if not draft.remedies().has(remedy) { return proof_only(true) }
+  changes = draft.changes_for(remedy)
+  outcome = after_changes(copy plan.network, changes)
+  checked = after_changes(copy draft.network, remedy)
+  proof changes_add_up(plan.network, draft.wanted, draft.network, remedy)
+  proof concessions_only_take_away(draft.network, remedy)
+  proof hops_after(draft.network, remedy, outcome)
+  proof hops_after(draft.network, remedy, checked)
+  proof closing_hops_breaks_nothing(checked, outcome, draft.separations)
+  prove if wish is :separation(_) { keeps_all(outcome, plan.in_force) } by {
+    closing_hops_breaks_nothing(plan.network, outcome, plan.in_force)
+  }
+
+  prove grants(outcome, draft.wanted)
+  prove outcome.has_no_hop_beyond(draft.network)
+
+  var mended = copy plan
+  is_accepted = mended.apply(changes)
+  prove is_accepted
+  prove is_granted(mended, wish)
+  proof_only(
+    is_accepted and is_granted(mended, wish) and mended.network.has_no_hop_beyond(draft.network)
+  )
+}
+
+spec fn is_granted(plan: Plan, wish: Wish) -> Bool {
+  match wish {
+    :change(change) => is_made(plan.network, change)
+    :separation(separation) => plan.in_force.has(separation) or not plan.has(separation)
+  }
+}
+
+pub fn a_first_step_is_accepted(plan: Plan, wish: Wish, step: Remedy) -> Bool {
+  claim result
+
+  draft = Draft(plan, wish)
+  if not draft.first_steps().has(step) { return true }
+  changes = draft.changes_for(step)
+  outcome = after_changes(copy plan.network, changes)
+  proof hops_after(plan.network, changes, outcome)
+  proof closing_hops_breaks_nothing(plan.network, outcome, plan.in_force)
+
+  var narrowed = copy plan
+  narrowed.apply(changes)
 }

@@ -47,8 +47,9 @@ pub fn Draft.breach(self, concessions: [Change] = []) -> Breach? {
 // Each concession gives up a service or moves a device to its own zone, so none can open a route.
 pub type Remedy = List<Change>
 
-spec fn is_mended(draft: Draft, remedy: [Change]) -> Bool {
-  keeps_all(after_changes(draft.network, remedy), draft.separations)
+pub spec fn is_mended(draft: Draft, remedy: [Change]) -> Bool {
+  after_changes(draft.network, remedy) returns _
+    and keeps_all(after_changes(draft.network, remedy), draft.separations)
 }
 
 // Whatever else is fitted or moved, a network that has what she wants breaks a separation.
@@ -95,6 +96,14 @@ pub fn Draft.partial_cuts(self) -> List<Remedy> {
 
   distinct(@next_cuts([])).filter(cut => @breach(cut) is not none)
 }
+
+// A waiting separation can also be settled piecemeal, in ways that no remedy offers.
+pub fn Draft.first_steps(self) -> List<Remedy> {
+  if @wanted.is_empty() { @partial_cuts() } else { [] }
+}
+
+// What to apply to the plan when she picks a remedy or a first step.
+pub fn Draft.changes_for(self, remedy: [Change]) -> List<Change> { @wanted + remedy }
 
 // The positions of the hops, in the first forbidden route, that these concessions close.
 pub fn Draft.hops_cut_by(self, concessions: [Change]) -> List<Int> {
@@ -155,7 +164,6 @@ fn Draft.next_cuts(self, concessions: [Change]) -> List<Remedy> {
   }
 
   claim if result.is_empty() { is_mended(self, concessions) or is_hopeless(self) }
-  claim after_changes(@network, concessions) returns _
 
   route = (@breach(concessions) else return []).route
   network = after_changes(@network, concessions)

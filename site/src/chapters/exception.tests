@@ -39,6 +39,7 @@ test "an exception straight across a separation is refused, and has no remedy" {
   expect tab.texts(css("#outlook")) == ["Unavailable: guests could reach the payment terminals."]
   tab.click("See why not")
   expect tab.texts(css(".numeral")) == ["1"] and tab.count(css(".choice")) == 0
+  expect tab.has_text(css("#figure"), "nothing else that you give up would help")
   expect tab.count(css(".fitted")) == 10 and tab.value("What it's for") == "Self checkout"
 }
 

@@ -17,7 +17,7 @@ pub view Remedies(draft: Draft, edit preview: Remedy) {
   if @offered.is_empty() {
     <p>"It crosses a separation all by itself, so nothing else that you give up would help."</p>
   }
-  for remedy in @offered key order_for(remedy) {
+  for remedy in @offered key remedy {
     <RemedyButton
       draft={draft}
       remedy={remedy}
@@ -37,7 +37,7 @@ pub view Remedies(draft: Draft, edit preview: Remedy) {
     />
   }
   if not @first_steps.is_empty() { <h3>"Or cut one route at a time"</h3> }
-  for step in @first_steps key order_for(step) {
+  for step in @first_steps key step {
     <RemedyButton
       draft={draft}
       remedy={step}

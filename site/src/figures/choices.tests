@@ -1,4 +1,10 @@
-import test_tabs { css, open_tab }
+import json
+import test_tabs { BrowserTab, css, open_tab, role }
+import ../rules/helpers { link }
+import ../rules/network { Network }
+import ../rules/plan { Plan }
+import ../rules/separations { Separation }
+import ../rules/sites { Site }
 
 with test_tabs
 
@@ -63,4 +69,47 @@ test "an alternative that's ruled out too isn't offered" {
   tab.click("Declare")
   tab.click("Trace the route for Guest printing")
   expect tab.count(css(".choice")) == 3
+}
+
+fn open_with_guests_kept_from_the_till(given: Network) -> BrowserTab {
+  plan = Plan(given, [Separation { from: :guests, to: :till }])
+  tab = open_tab("/")
+  tab.store(:local, "site", json.encode(Site { name: "Inn", plan }))
+  tab
+}
+
+test "a refused move is offered remedies that take three concessions" {
+  office = Network {
+    services: [link(:printer, :till), link(:office_pc, :till), link(:phones, :till)],
+  }
+    .with_device(:printer, :office)
+    .with_device(:office_pc, :office)
+    .with_device(:phones, :office)
+  tab = open_with_guests_kept_from_the_till(office)
+  tab.click("Zones")
+  tab.click("Zone for guests")
+  tab.click(role(:option, "Office zone Unavailable: see why"))
+  rest = "give the office PC its own zone and give the phones their own zone"
+  expect tab.texts(css(".choice strong"))
+    == ["Give the printer its own zone, {rest}", "Give up “printer to till”, {rest}"]
+  expect not tab.has_text(css("#figure"), "nothing else that you give up would help")
+  tab.click("Give the printer its own zone, {rest}")
+  expect tab.has_text("Zone for guests", "Office zone")
+  for noun in ["the printer", "the office PC", "the phones"] {
+    expect tab.has_text("Zone for {noun}", "Own zone")
+  }
+
+  tab.click("Services")
+  expect tab.count(css(".fitted")) == 3
+}
+
+test "two services with one name each have their own remedy" {
+  editions =
+    [link(:guests, :printer), link(:printer, :till)].map(it => Service { ..it, name: "Part" })
+  tab = open_with_guests_kept_from_the_till(Network { services: editions })
+  tab.click("Resolve: Guests must never reach the till")
+  expect tab.texts(css(".choice strong")) == ["Give up “Part”", "Give up “Part”"]
+  tab.click(css(".choice:last-of-type"))
+  tab.click("Services")
+  expect tab.texts(css(".fitted .opening")) == ["Guests → Printer, tcp/443"]
 }

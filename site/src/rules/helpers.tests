@@ -1,6 +1,9 @@
 // Builds networks for tests, and has a slow model of what can reach what.
+import random
 import ./devices { Device, Zone }
-import ./network { Connection, Network, Service, tcp }
+import ./network { Connection, Network, PortNumber, Protocol, Service, tcp }
+import ./plan { Plan }
+import ./separations { Separation }
 
 // Generated networks use only a few devices, so that their connections often join up.
 const cast: List<Device> = [
@@ -23,6 +26,55 @@ pub fn network_of(links: [(Pick, Pick)], places: [(Pick, Bool)]) -> Network {
   }
 
   built
+}
+
+// These are few, so that needs overlap, and some begin with the same digits as others.
+pub const ports: List<PortNumber> = [1, 44, 443, 65535]
+
+// Makes up sites from any of the devices and zones. Each has a cast of its own, since a small one
+// gives tangled routes and a large one gives long sheets.
+pub type Builder { dice: random.Rng, pub readonly cast: List<Device> }
+
+pub fn Builder.new(seed: Int) -> Builder {
+  var dice = random.new(seed)
+  var shuffled: List<Device> = Device.all
+  dice.shuffle(edit shuffled)
+  shuffled.truncate(5 + dice.below(shuffled.size - 4))
+  Builder { dice, cast: shuffled }
+}
+
+// Every separation is one that the page would let her declare. Some are in force and some wait.
+pub fn Builder.plan(edit self) -> Plan {
+  var built = Network {}
+  zones = List.filled_by(2 + @dice.below(8), _ => Zone.all[@dice.below(Zone.all.size)])
+  for member in copy @cast {
+    if not member.is_outside and @dice.below(5) > 0 { built.zones[member] = zones[@dice.below(zones.size)] }
+  }
+
+  for number in 0..@dice.below(@cast.size) { built.services.push(@service("Service {number}")) }
+  var apart = List<Separation>()
+  for _ in 0..8 {
+    (from, to) = @pair()
+    if not apart.has(Separation { from, to }) { apart.push(Separation { from, to }) }
+  }
+
+  Plan(built, apart)
+}
+
+pub fn Builder.service(edit self, name: Str) -> Service {
+  Service { name, needs: List.filled_by(1 + @dice.below(3), _ => @connection()) }
+}
+
+pub fn Builder.connection(edit self) -> Connection {
+  (from, to) = @pair()
+  protocol = Protocol.all[@dice.below(Protocol.all.size)]
+  Connection { from, to, protocol, port: ports[@dice.below(ports.size)] }
+}
+
+fn Builder.pair(edit self) -> (Device, Device) {
+  first = @dice.below(@cast.size)
+  second = (first + 1 + @dice.below(@cast.size - 1)) % @cast.size
+  (@cast[first], @cast[second])
 }
 
 // The fewest hops from one device to another. This reads the network's fields for itself, and

@@ -1,6 +1,7 @@
 import ./catalog { service_named }
 import ./devices { Zone }
-import ./helpers { Pick, device, link, network_of }
+import ./helpers { Builder, Pick, device, link, model_hops, network_of }
+import ./network { Service }
 import ./samples
 
 test "at the hotel, the first remedy for guest printing is the printer's own zone" {
@@ -64,5 +65,73 @@ test "a remedy for a refused move leaves the device where she wanted it" {
   for remedy in draft.remedies() {
     var mended = copy samples.hotel.plan
     expect mended.apply(draft.wanted + remedy) and mended.network.zone_of(:front_desk) == Zone.guest
+  }
+}
+
+test "a refused move keeps a long remedy beside a short one" {
+  editions = ["A", "B", "C", "D"].map(name => Service { ..link(:printer, :till), name })
+  start = Network { services: editions }.with_device(:printer, :office)
+  plan = Plan(start, [Separation { from: :guests, to: :till }])
+  expect Draft(plan, :change(:move(:guests, :office))).remedies()
+    == [[:move(:printer, :own)], editions.map(service => Change.give_up(service))]
+}
+
+fn model_keeps(given: Network, separations: [Separation]) -> Bool {
+  separations.all(apart => model_hops(given, apart.from, apart.to) is none)
+}
+
+// Judges the remedies for a change by the slow model alone. `is_possible` says whether a site with
+// nothing else on it could take the change.
+fn expect_sound_remedies(plan: Plan, change: Change, is_possible: Bool) {
+  asked = after_changes(copy plan.network, [change])
+  remedies = Draft(plan, :change(change)).remedies()
+  is_refused = not model_keeps(asked, plan.in_force)
+  expect remedies.is_empty() == not (is_refused and is_possible)
+  if not is_refused { return }
+
+  for remedy in remedies {
+    var mended = copy plan
+    expect mended.apply([change] + remedy) and model_keeps(mended.network, plan.in_force)
+    expect after_changes(copy mended.network, [change]) == mended.network
+    for spared in remedy {
+      expect not model_keeps(
+        after_changes(copy asked, remedy.filter(other => other != spared)),
+        plan.in_force,
+      )
+    }
+
+    expect remedies.count(other => other.all(concession => remedy.has(concession))) == 1
+  }
+
+  prices = remedies.map(remedy => (remedy.count(step => step is :give_up(_)), remedy.size))
+  expect prices == prices.sorted()
+
+  // Wherever one concession would do, it's among those offered.
+  singles = plan.network.services.map(service => Change.give_up(service))
+    + plan.network.zones.keys().map(placed => Change.move(placed, :own))
+  for single in singles {
+    if model_keeps(after_changes(copy plan.network, [single, change]), plan.in_force) {
+      expect remedies.has([single])
+    }
+  }
+}
+
+test "every refused move has sound remedies" (seed: Int) {
+  var builder = Builder(seed)
+  plan = builder.plan()
+  for moved in builder.cast.filter(member => not member.is_outside) {
+    for zone in Zone.all { expect_sound_remedies(plan, :move(moved, zone), true) }
+  }
+}
+
+test "a refused part or exception has sound remedies, unless it crosses a separation by itself" (
+  seed: Int,
+) {
+  var builder = Builder(seed)
+  plan = builder.plan()
+  exceptions = List.filled_by(10, _ => builder.service("Exception"))
+  for service in catalog.parts.map(part => part.service) + exceptions {
+    is_possible = model_keeps(Network { services: [service] }, plan.in_force)
+    expect_sound_remedies(plan, :fit(service), is_possible)
   }
 }

@@ -4,7 +4,7 @@ import widgets/shortcuts
 import widgets/tabs
 import widgets/toasts
 import widgets/tooltips
-import ./bench { ConnectionForm, deciding_line }
+import ./bench { ConnectionForm }
 import ./chapters/keep_apart { SeparationsChapter }
 import ./chapters/rule_sheet { RuleSheet }
 import ./chapters/services { ServicesChapter }
@@ -66,7 +66,9 @@ view Page() {
         </section>
         <section class="figure" id="figure" tabindex="-1" aria-label="Figure">
           if manual.chapter == :sheet {
-            <RuleSheet marked={@trial.connection().map(attempt => deciding_line(attempt).number)}/>
+            <RuleSheet
+              marked={@trial.connection().map(attempt => job.sheet.deciding_line(attempt).number)}
+            />
           } else if manual.subject is :wish(wish) and manual.breach is some(breach) {
             <Conflict key={wish} wish={wish} breach={breach}/>
           } else {

@@ -1,11 +1,10 @@
 // The connection that's on the bench. Its verdict is read off the same rules that the sheet shows.
-import ./job
-import ./notation { Line }
+import ./notation { Line, lines_of }
 import ./rules/devices { Device }
 import ./rules/lists { distinct }
 import ./rules/network { Connection, PortNumber, Protocol, tcp }
 import ./rules/plan { Plan }
-import ./rules/sheet { first_match, write_sheet }
+import ./rules/sheet { Rule, first_match, is_chosen, write_sheet }
 
 // The port is kept as it was typed, so that a half-typed one has no verdict and not a stale one.
 pub data ConnectionForm { from: Device, to: Device, protocol: Protocol = :tcp, port: Text }
@@ -30,10 +29,27 @@ pub fn form_for(attempt: Connection) -> ConnectionForm {
   }
 }
 
-live rules = write_sheet(job.plan)
+// The rules that the bench searches, and the line that's shown for each.
+pub type Sheet { rules: List<Rule>, pub readonly lines: List<Line> }
+  claim @lines.size == @rules.size and @rules.has(:block_the_rest)
 
-pub fn deciding_line(attempt: Connection) -> Line {
-  job.lines[first_match(@rules, attempt) else panic("the last rule matches everything")]
+pub fn Sheet.new(plan: Plan) -> Sheet { Sheet { rules: write_sheet(plan), lines: lines_of(plan) } }
+
+pub fn Sheet.deciding_line(self, attempt: Connection) -> Line {
+  claim never panics
+
+  @lines[first_match(@rules, attempt) else panic("the last rule matches everything")]
+}
+
+// The bench shows the line that she'd stop at if she read the sheet's words from the top, and that
+// line allows the connection exactly when she chose it.
+pub proof fn the_bench_agrees_with_the_sheet(plan: Plan, attempt: Connection) {
+  spec sheet = Sheet(plan)
+  spec shown = sheet.deciding_line(attempt)
+  claim sheet.lines.get(shown.number - 1) == shown and shown.speaks_of(plan.network, attempt)
+  claim every i in 0..shown.number - 1 { not sheet.lines[i].speaks_of(plan.network, attempt) }
+  claim shown.is_allowed == is_chosen(plan.network, attempt)
+  claim shown.verdict == if shown.is_allowed { "ALLOW" } else { "BLOCK" }
 }
 
 // A spread of things worth trying: what's forbidden, some of what's fitted, and near misses.

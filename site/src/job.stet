@@ -3,8 +3,8 @@
 import storage
 import extra/undo
 import widgets/toasts
+import ./bench { Sheet }
 import ./news { side_effects }
-import ./notation { lines_of }
 import ./rules/changes { Change }
 import ./rules/samples
 import ./rules/separations { Separation }
@@ -19,7 +19,7 @@ live store = storage.slot("site", samples.hotel, on.outside_change: @history.cle
 pub live current = @store.value
 pub live plan = @current.plan
 pub live unavailable = ruled_out(@plan)
-pub live lines = lines_of(@plan)
+pub live sheet = Sheet(@plan)
 pub live can_undo = @history.can_undo()
 pub live can_redo = @history.can_redo()
 

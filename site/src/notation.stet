@@ -1,7 +1,7 @@
 // Puts the rule sheet into plain notation, for the screen and for a text file.
 import fields
 import ./rules/devices { Device, Zone }
-import ./rules/network { Connection }
+import ./rules/network { Connection, Network }
 import ./rules/plan { Plan }
 import ./rules/separations { Separation }
 import ./rules/sheet { Rule, write_sheet }
@@ -20,23 +20,59 @@ pub data Line {
 
 pub Line is fields.Fields
 
+// What a line means to someone who has only its words, and knows which zone each device is in.
+pub spec fn Line.speaks_of(self, network: Network, attempt: Connection) -> Bool {
+  denotes(@from, network, attempt.from)
+    and denotes(@to, network, attempt.to)
+    and covers_traffic(@traffic, attempt)
+}
+
+pub spec fn covers_traffic(word: Str, attempt: Connection) -> Bool {
+  word == "any" or word == "{attempt.protocol.name}/{attempt.port}"
+}
+
+pub spec fn denotes(word: Str, network: Network, device: Device) -> Bool {
+  zone = network.zone_of(device)
+  word == "any"
+    or word == token(device.label)
+    or (word == "any-outside" and device.is_outside)
+    or (zone != :own and word == token(zone.label))
+}
+
+pub spec fn Line.states(self, rule: Rule, network: Network) -> Bool {
+  @is_allowed == rule.allows()
+    and @verdict == (if rule.allows() { "ALLOW" } else { "BLOCK" })
+    and (every attempt: Connection { @speaks_of(network, attempt) == rule.matches(attempt) })
+}
+
 pub fn lines_of(plan: Plan) -> List<Line> {
-  var lines = List<Line>()
-  for i, rule in write_sheet(plan) {
-    (from, to, traffic) = columns_of(rule)
-    verdict = if rule.allows() { "ALLOW" } else { "BLOCK" }
-    lines.push(Line {
-      number: i + 1,
-      is_allowed: rule.allows(),
-      verdict,
-      from,
-      to,
-      traffic,
-      note: note_on(rule, plan),
-    })
+  claim result.size == write_sheet(plan).size
+  claim every i, line in result {
+    line.number == i + 1 and line.states(write_sheet(plan)[i], plan.network)
   }
 
+  var lines = List<Line>()
+  for i, rule in write_sheet(plan) { lines.push(line_for(rule, i + 1, plan)) }
   lines
+}
+
+fn line_for(rule: Rule, number: Int, plan: Plan) -> Line {
+  proved require rule.fits(plan.network)
+  claim result.number == number and result.states(rule, plan.network)
+
+  (from, to, traffic) = columns_of(rule)
+  verdict = if rule.allows() { "ALLOW" } else { "BLOCK" }
+  note = note_on(rule, plan)
+  line = Line { number, is_allowed: rule.allows(), verdict, from, to, traffic, note }
+  prove every attempt: Connection {
+    line.speaks_of(plan.network, attempt) == rule.matches(attempt)
+  } by {
+    each_word_has_one_meaning(plan.network, attempt.from)
+    each_word_has_one_meaning(plan.network, attempt.to)
+    if rule is :allow(need) { each_port_has_one_spelling(need, attempt) }
+  }
+
+  line
 }
 
 fn columns_of(rule: Rule) -> (Text, Text, Text) {
@@ -100,3 +136,38 @@ fn rule_text(line: Line) -> Text {
 
 // A name can come from a file, and a line break in one mustn't be able to start a rule.
 fn comment(words: Str) -> Text { "# {words.replace("\n", " ").replace("\r", " ")}" }
+
+proof fn words_differ(device: Device, zone: Zone, other: Zone) {
+  claim token(device.label) != token(zone.label)
+  claim zone == other or token(zone.label) != token(other.label)
+  claim token(zone.label) != "any" and token(zone.label) != "any-outside"
+  claim token(device.label) != "any" and token(device.label) != "any-outside"
+}
+
+proof fn each_word_has_one_meaning(network: Network, device: Device) {
+  claim every named: Device {
+    denotes(token(named.label), network, device) == (device == named)
+  }
+
+  claim every zone: Zone {
+    denotes(token(zone.label), network, device)
+      == (zone != :own and network.zone_of(device) == zone)
+  }
+
+  claim denotes("any-outside", network, device) == device.is_outside
+
+  home = network.zone_of(device)
+  words_differ(device, home, home)
+  prove every zone: Zone {
+    denotes(token(zone.label), network, device) == (zone != :own and home == zone)
+  } by {
+    words_differ(device, zone, home)
+  }
+}
+
+proof fn each_port_has_one_spelling(need: Connection, attempt: Connection) {
+  claim covers_traffic(port_of(need), attempt)
+    == (need.protocol == attempt.protocol and need.port == attempt.port)
+
+  distinct_ints_print_differently(need.port, attempt.port)
+}

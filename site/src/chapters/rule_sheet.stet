@@ -34,8 +34,8 @@ pub view RuleSheet(marked: Int?) {
 }
 
 view Rules(marked: Int?) {
-  live one_page = data_table.Query { page_size: job.lines.size }
-  live table = data_table.table(job.lines, line => "{line.number}", columns, @one_page)
+  live one_page = data_table.Query { page_size: job.sheet.lines.size }
+  live table = data_table.table(job.sheet.lines, line => "{line.number}", columns, @one_page)
   var last_marked = marked
 
   // Where the sheet is beside the bench, it scrolls to each new deciding rule.

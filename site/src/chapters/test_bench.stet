@@ -1,5 +1,5 @@
 // Chapter 4's left-hand page, where connections are tried against the sheet.
-import ../bench { ConnectionForm, deciding_line, form_for, sample_connections }
+import ../bench { ConnectionForm, form_for, sample_connections }
 import ../drawing/illustration { Thumbnail }
 import ../job
 import ../manual
@@ -26,7 +26,7 @@ pub view Bench(edit form: ConnectionForm) {
   if not @suggestions.is_empty() { <h3>"Sample connections"</h3> }
   <ul class="entries">
     for attempt in @suggestions key connection_title(attempt) {
-      line = deciding_line(attempt)
+      line = job.sheet.deciding_line(attempt)
       <li class.shown={@form.connection() == attempt}>
         <button class="plain sample" on.click={@form = form_for(attempt)}>
           <span>"{connection_title(attempt)} "</span>
@@ -38,7 +38,7 @@ pub view Bench(edit form: ConnectionForm) {
 }
 
 view Reading(attempt: Connection) {
-  live line = deciding_line(attempt)
+  live line = job.sheet.deciding_line(attempt)
 
   <div class="rig" class.allow={@line.is_allowed}>
     <Thumbnail device={attempt.from} size={76}/>

@@ -48,7 +48,9 @@ pub fn Builder.plan(edit self) -> Plan {
   var built = Network {}
   zones = List.filled_by(2 + @dice.below(8), _ => Zone.all[@dice.below(Zone.all.size)])
   for member in copy @cast {
-    if not member.is_outside and @dice.below(5) > 0 { built.zones[member] = zones[@dice.below(zones.size)] }
+    if not member.is_outside and @dice.below(5) > 0 {
+      built.zones[member] = zones[@dice.below(zones.size)]
+    }
   }
 
   for number in 0..@dice.below(@cast.size) { built.services.push(@service("Service {number}")) }

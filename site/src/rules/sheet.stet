@@ -23,6 +23,13 @@ pub fn Rule.matches(self, attempt: Connection) -> Bool {
 
 pub fn Rule.allows(self) -> Bool { self is :allow(_) | :allow_within(_, _) }
 
+// A zone's rule lists just the devices that are wired into it.
+pub spec fn Rule.fits(self, network: Network) -> Bool {
+  :allow_within(zone, members) = self else return true
+  zone != :own
+    and (every device: Device { members.has(device) == (network.zone_of(device) == zone) })
+}
+
 // This is the bench. It sees the sheet and nothing else, and returns the deciding rule's position.
 pub fn first_match(sheet: [Rule], attempt: Connection) -> Size? {
   claim if result is some(at) {
@@ -55,6 +62,8 @@ pub spec fn is_needed(network: Network, attempt: Connection) -> Bool {
 pub fn write_sheet(plan: Plan) -> List<Rule> {
   claim every attempt: Connection { permits(result, attempt) == is_chosen(plan.network, attempt) }
   claim every attempt: Connection { first_match(result, attempt) is not none }
+  claim result.has(:block_the_rest)
+  claim every rule in result { rule.fits(plan.network) }
 
   in_order(separation_rules(plan), allowing_rules(plan.network))
 }

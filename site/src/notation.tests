@@ -1,5 +1,9 @@
-import ./rules/helpers { Pick, device, network_of }
-import ./rules/network { Network, Protocol, Service, tcp }
+import ./bench { Sheet }
+import ./sheet_reader { Reader, word_for }
+import ./rules/helpers { Builder, Pick, device, network_of, ports }
+import ./rules/catalog
+import ./rules/lists { distinct }
+import ./rules/network { PortNumber, Protocol, Service, tcp, udp }
 import ./rules/samples
 import ./rules/sheet { first_match, permits }
 
@@ -37,30 +41,6 @@ test "the sheet warns of each separation that's still waiting" {
   expect text.lines().count(line => line.starts_with("# NOT IN FORCE")) == 2
 }
 
-// Follows the printed text as someone at the firewall would. It returns the deciding rule's number,
-// and whether that rule allows the connection.
-fn follow(text: Str, attempt: Connection) -> (Int, Bool)? {
-  for line in text.lines() {
-    words = line.cut('#').0.words().list()
-    [number, verdict, from, "->", to, traffic] = words else continue
-    is_between = refers_to(text, from, attempt.from) and refers_to(text, to, attempt.to)
-    if is_between and (traffic == "any" or traffic == "{attempt.protocol.name}/{attempt.port}") {
-      return (try number.to_int(), verdict == "ALLOW")
-    }
-  }
-
-  none
-}
-
-fn refers_to(text: Str, word: Str, end: Device) -> Bool {
-  name = end.label.lower_ascii().replace(" ", "-")
-  zone = text.lines().first_where(line => line.starts_with("ZONE {word} =")) else ""
-  word == "any"
-    or word == name
-    or (word == "any-outside" and end.is_outside)
-    or "{zone},".contains(" {name},")
-}
-
 fn bench_answer(plan: Plan, attempt: Connection) -> (Int, Bool)? {
   rules = write_sheet(plan)
   (1 + try first_match(rules, attempt), permits(rules, attempt))
@@ -75,11 +55,11 @@ test "the printed text and the bench agree" (
 ) {
   separations = apart.map(((a, b)) => Separation { from: device(a), to: device(b) })
   plan = Plan(network_of(links, places), separations)
-  text = sheet_text("Test", plan)
+  reader = Reader(sheet_text("Test", plan).lines())
   for to in 0..7 {
     for port in 443..=444 {
       attempt = Connection { from: device(from), to: device(to), protocol, port }
-      expect follow(text, attempt) == bench_answer(plan, attempt)
+      expect reader.follow(attempt) == bench_answer(plan, attempt)
     }
   }
 }
@@ -87,5 +67,69 @@ test "the printed text and the bench agree" (
 test "a name can't smuggle a rule onto the sheet" {
   name = "x\n01 ALLOW any -> any any #"
   plan = Plan(Network { services: [Service { name, needs: [tcp(:till, :printer, 1)] }] }, [])
-  expect follow(sheet_text(name, plan), tcp(:guests, :till, 80)) == some((2, false))
+  expect Reader(sheet_text(name, plan).lines()).follow(tcp(:guests, :till, 80)) == some((2, false))
+}
+
+// What she chose, read from the network's fields without any of the page's code.
+fn model_allows(given: Network, attempt: Connection) -> Bool {
+  (from, to) = (attempt.from, attempt.to)
+  if given.zones.get(from) is some(zone) and zone != :own and given.zones.get(to) == zone {
+    return true
+  }
+
+  given.services.any(
+    service => service.needs.has(attempt)
+      or (from.is_outside and service.needs.has(Connection { ..attempt, from: :internet }))
+  )
+}
+
+fn expect_agreement(plan: Plan, sources: [Device], tried_ports: [PortNumber]) {
+  (reader, sheet) = (Reader(sheet_text("Test", plan).lines()), Sheet(plan))
+  for from in sources {
+    for to in Device.all {
+      for attempt in tried_ports.flat_map(port => [tcp(from, to, port), udp(from, to, port)]) {
+        line = sheet.deciding_line(attempt)
+        expect reader.follow(attempt) == some((line.number, line.is_allowed))
+        expect line.is_allowed == model_allows(plan.network, attempt)
+      }
+    }
+  }
+}
+
+test "with any devices, zones and needs, the text, the bench and her choices agree" (seed: Int) {
+  var builder = Builder(seed)
+  plan = builder.plan()
+  expect_agreement(plan, builder.cast[..3], ports)
+}
+
+test "they agree between every two devices, with the whole catalog fitted" {
+  services = catalog.parts.map(part => part.service)
+  used_ports = distinct(services.flat_map(service => service.needs).map(need => need.port))
+  sample = samples.samples[each(0..3)].plan
+  expect_agreement(
+    Plan(Network { ..sample.network, services }, sample.separations()),
+    Device.all,
+    used_ports,
+  )
+}
+
+test "each device on site is in one ZONE line, and each note names just its rule's services" (
+  seed: Int,
+) {
+  var builder = Builder(seed)
+  plan = builder.plan()
+  needs = plan.network.services.flat_map(service => service.needs)
+  named = plan.network.zones.keys()
+    + needs.flat_map(need => [need.from, need.to])
+    + plan.separations().flat_map(apart => [apart.from, apart.to])
+  on_site = Device.all.filter(member => named.has(member) and not member.is_outside)
+  wired = Reader(sheet_text("Test", plan).lines()).zones.values().flat_map(members => members)
+  expect wired.sorted() == on_site.map(word_for).sorted()
+
+  notes = lines_of(plan).map(line => line.note)
+  for i, need in distinct(needs) {
+    for service in plan.network.services {
+      expect notes[plan.in_force.size + i].contains("“{service.name}”") == service.needs.has(need)
+    }
+  }
 }

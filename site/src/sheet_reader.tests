@@ -1,0 +1,54 @@
+// Follows a rule sheet as someone at the firewall would, from its text alone.
+import ./rules/devices { Device }
+import ./rules/network { Connection }
+
+data WrittenRule { number: Int, is_allowed: Bool, from: Text, to: Text, traffic: Text }
+
+pub type Reader { pub readonly zones: Map<Text, List<Text>>, rules: List<WrittenRule> }
+
+pub fn Reader.new(lines: [Str]) -> Reader {
+  var reader = Reader { zones: Map(), rules: [] }
+  for line in lines {
+    words = line.cut('#').0.words().list()
+    match words {
+      ["ZONE", name, "=", ..] => reader.zones[name] = words[3..].map(word => word.replace(",", ""))
+      [digits, "ALLOW" | "BLOCK", from, "->", to, traffic] => {
+        number = digits.to_int() else panic("a rule has no number")
+        reader.rules.push(WrittenRule {
+          number,
+          is_allowed: words[1] == "ALLOW",
+          from,
+          to,
+          traffic,
+        })
+      }
+      else => expect words.is_empty()
+    }
+  }
+
+  reader
+}
+
+// Returns the deciding rule's number, and whether that rule allows the connection.
+pub fn Reader.follow(self, attempt: Connection) -> (Int, Bool)? {
+  (sources, destinations) = (@words_for(attempt.from), @words_for(attempt.to))
+  traffic: List<Text> = ["any", "{attempt.protocol.name}/{attempt.port}"]
+  @rules
+    .first_where(
+      rule => sources.has(rule.from) and destinations.has(rule.to) and traffic.has(rule.traffic)
+    )
+    .map(rule => (rule.number, rule.is_allowed))
+}
+
+fn Reader.words_for(self, end: Device) -> List<Text> {
+  name = word_for(end)
+  var words: List<Text> = ["any", name]
+  if end.is_outside { words.push("any-outside") }
+  for zone, members in @zones {
+    if members.has(name) { words.push(zone) }
+  }
+
+  words
+}
+
+pub fn word_for(device: Device) -> Text { device.label.lower_ascii().replace(" ", "-") }

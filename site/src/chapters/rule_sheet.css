@@ -12,3 +12,8 @@ b.allow { color: var(--green) }
 @media screen {
   .rules :global(tr:has(.marked)) { --row-background: color-mix(in srgb, var(--yellow) 30%, var(--paper)) }
 }
+
+/* The table's box is a little wider than the figure, and would run over the paper's edge. */
+@media print {
+  .rules { margin-inline: 0; padding-inline: 0 }
+}

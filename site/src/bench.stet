@@ -2,7 +2,7 @@
 import ./notation { Line, lines_of }
 import ./rules/devices { Device }
 import ./rules/lists { distinct }
-import ./rules/network { Connection, PortNumber, Protocol, tcp }
+import ./rules/network { Connection, PortNumber, Protocol, Service, tcp }
 import ./rules/plan { Plan }
 import ./rules/sheet { Rule, first_match, is_chosen, write_sheet }
 
@@ -10,9 +10,24 @@ import ./rules/sheet { Rule, first_match, is_chosen, write_sheet }
 pub data ConnectionForm { from: Device, to: Device, protocol: Protocol = :tcp, port: Text }
 
 pub fn ConnectionForm.connection(self) -> Connection? {
+  spec typed = parsed_int(@port.trim()) else 0
+  claim (result is none) == (@from == @to or typed < 1 or typed > 65535)
+  claim if result is some(made) {
+    made.from == @from and made.to == @to and made.protocol == @protocol and made.port == typed
+  }
+
   if @from == @to { return none }
   port = try PortNumber.of(try @port.trim().to_int())
   Connection { from: @from, to: @to, protocol: @protocol, port }
+}
+
+pub fn ConnectionForm.exception(self, name: Str) -> Service? {
+  claim (result is none) == (@connection() is none)
+  claim if result is some(service) {
+    service.name == name.trim() and service.needs is [need] and need == @connection()
+  }
+
+  Service { name: name.trim(), needs: [try @connection()] }
 }
 
 // What to say when there's no connection.
@@ -21,6 +36,8 @@ pub fn ConnectionForm.problem(self) -> Text {
 }
 
 pub fn form_for(attempt: Connection) -> ConnectionForm {
+  claim attempt.from == attempt.to or result.connection() == attempt
+
   ConnectionForm {
     from: attempt.from,
     to: attempt.to,

@@ -37,6 +37,10 @@ pub fn show(next: Subject) {
   Window.scroll_to("figure")
 }
 
+pub fn forget(wish: Wish) {
+  if @subject == :wish(wish) { @subject = :whole_site }
+}
+
 pub fn toggle_reach(device: Device) {
   @subject = if @subject == :reach(device) { :whole_site } else { :reach(device) }
 }

@@ -10,16 +10,25 @@ import ./controls { ConnectionFields }
 // These outlast the view, so that she can look at another chapter halfway through.
 var name = ""
 var form = ConnectionForm { from: :tablets, to: :printer, port: "631" }
+var submitted: Service? = none
 
 pub view NewException() {
   live problem = problem_with(@name.trim(), @form)
-  live service = @form.connection().map(need => Service { name: @name.trim(), needs: [need] })
+  live service = @form.exception(@name)
   live breach = if @service is some(wanted) { job.plan.breach_after([:fit(wanted)]) } else { none }
 
   fn submit() {
     wanted = copy (@service else return)
     if @breach is none { @name = "" }
+    @submitted = wanted
     manual.request(:fit(wanted))
+  }
+
+  // Once she edits a refused exception, its remedies would fit something that she no longer means.
+  task forget_earlier_version {
+    restart on @service
+
+    if @submitted is some(earlier) and @service != earlier { manual.forget(:change(:fit(earlier))) }
   }
 
   <form class="box" on.submit={submit()}>

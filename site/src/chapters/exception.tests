@@ -1,4 +1,8 @@
-import test_tabs { css, open_tab }
+import json
+import test_tabs { BrowserTab, css, open_tab }
+import ../rules/network { Service, tcp, udp }
+import ../rules/samples
+import ../rules/sites { Site }
 
 with test_tabs
 
@@ -62,4 +66,64 @@ test "a half-written exception is still there after a look at another chapter" {
   tab.click("Zones")
   tab.click("Services")
   expect tab.value("What it's for") == "Rotas"
+}
+
+fn fill_in(tab: BrowserTab, entries: [Str; 5]) {
+  for i, label in ["What it's for", "From", "To", "Protocol", "Port"] {
+    tab.type(label, entries[i])
+  }
+}
+
+fn saved_services(tab: BrowserTab) -> List<Service> {
+  json.decode<Site>(tab.stored(:local, "site") else "").plan.network.services
+}
+
+test "each exception is just what she typed, and keeps nothing of the one before" {
+  tab = open_tab("/")
+  tab.click("Services")
+  fill_in(tab, ["Clock", "Heating", "Internet", "udp", "123"])
+  tab.click("Fit exception")
+  fill_in(tab, ["Logs", "Till", "Cloud office", "tcp", " 065535 "])
+  tab.press_in("Port", "enter")
+  fill_in(tab, [" Ring ", "Internet", "Phones", "udp", "1"])
+  tab.click("Fit exception")
+  expect saved_services(tab)
+    == samples.hotel.plan.network.services + [
+      Service { name: "Clock", needs: [udp(:heating, :internet, 123)] },
+      Service { name: "Logs", needs: [tcp(:till, :cloud_office, 65535)] },
+      Service { name: "Ring", needs: [udp(:internet, :phones, 1)] },
+    ]
+  tab.click("Sheet and bench")
+  expect tab.texts(css("tbody tr"))[18..21] == [
+    "19 ALLOW heating internet udp/123 For “Clock”.",
+    "20 ALLOW till cloud-office tcp/65535 For “Logs”.",
+    "21 ALLOW any-outside phones udp/1 For “Ring”.",
+  ]
+}
+
+test "a remedy fits what's in the form, and not what she typed before" {
+  tab = open_tab("/")
+  tab.click("Services")
+  fill_in(tab, ["Discovery", "Guests", "Printer", "tcp", "5353"])
+  tab.click("See why not")
+  expect tab.count(css(".choice")) == 3
+  tab.type("Protocol", "udp")
+  expect tab.count(css(".choice")) == 0
+  tab.click("See why not")
+  tab.click("Give the printer its own zone")
+  expect saved_services(tab)
+    == samples.hotel.plan.network.services
+      + [Service { name: "Discovery", needs: [udp(:guests, :printer, 5353)] }]
+}
+
+test "a refused exception is forgotten once another tab takes its name" {
+  (first, second) = (open_tab("/"), open_tab("/"))
+  first.click("Services")
+  fill_in(first, ["Rotas", "Guests", "Printer", "tcp", "631"])
+  first.click("See why not")
+  expect first.count(css(".choice")) == 3
+  second.click("Services")
+  second.type("What it's for", "Rotas")
+  second.click("Fit exception")
+  expect first.count(css(".choice")) == 0
 }

@@ -15,6 +15,7 @@ pub fn after_change(take network: Network, change: Change) -> Network {
 
 pub fn after_changes(take network: Network, changes: [Change]) -> Network {
   claim is_outcome(network, changes, result)
+  claim if network.services.all_distinct(it => it) { result.services.all_distinct(it => it) }
   claim if changes.is_empty() { identical(result, network) }
   claim if changes is [only] {
     after_change(network, only) returns _ and identical(result, after_change(network, only))

@@ -46,6 +46,7 @@ pub fn Plan.apply(edit self, changes: [Change]) -> Bool {
   claim if result { identical(@network, wanted) } else { identical(self, old self) }
   claim every separation in old @in_force { @in_force.has(separation) }
   claim every separation: Separation { @has(separation) == (old self).has(separation) }
+  claim if (old self).is_loadable() { @is_loadable() }
 
   if @breach_after(changes) is not none { return false }
   self = Plan(after_changes(copy @network, changes), @separations())
@@ -56,6 +57,7 @@ pub fn Plan.apply(edit self, changes: [Change]) -> Bool {
 pub fn Plan.declare(edit self, separation: Separation) {
   claim identical(@network, old @network)
   claim @in_force.has(separation) == keeps(@network, separation)
+  claim if (old self).is_loadable() and separation.from != separation.to { @is_loadable() }
   claim every other: Separation {
     @has(other) == ((old self).has(other) or other == separation)
   }
@@ -66,6 +68,7 @@ pub fn Plan.declare(edit self, separation: Separation) {
 
 pub fn Plan.withdraw(edit self, separation: Separation) {
   claim identical(@network, old @network)
+  claim if (old self).is_loadable() { @is_loadable() }
   claim every other: Separation {
     @has(other) == ((old self).has(other) and other != separation)
   }
@@ -78,6 +81,16 @@ pub fn Plan.withdraw(edit self, separation: Separation) {
 // that's been edited by hand can't pass off a broken one as kept.
 pub data SavedPlan { network: Network, separations: List<Separation> }
 
+// Loading refuses any other plan, so an edit that made one would lose her site at the next reload.
+pub spec fn Plan.is_loadable(self) -> Bool {
+  @network.services.all_distinct(it => it)
+    and @in_force.all_distinct(it => it)
+    and @waiting.all_distinct(it => it)
+    and (every separation: Separation {
+      if @has(separation) { separation.from != separation.to }
+    })
+}
+
 pub Plan is StandIn {
   fn stand_in(self) -> SavedPlan { SavedPlan { network: @network, separations: @separations() } }
 
@@ -86,4 +99,13 @@ pub Plan is StandIn {
     if saved.separations.any(separation => separation.from == separation.to) { return none }
     Plan(saved.network, saved.separations)
   }
+}
+
+pub proof fn a_saved_plan_loads_as_it_was(plan: Plan) {
+  require plan.is_loadable()
+  claim identical(Plan.from_stand_in(plan.stand_in()), some(plan))
+}
+
+pub proof fn a_loaded_plan_loads_again(saved: SavedPlan) {
+  claim if Plan.from_stand_in(saved) is some(plan) { plan.is_loadable() }
 }

@@ -1,4 +1,7 @@
+import json
 import test_tabs { css, open_tab, role }
+import ../rules/samples
+import ../rules/sites { Site }
 
 with test_tabs
 
@@ -35,4 +38,18 @@ test "a device can be added and taken off again, unless something uses it" {
   expect tab.count(css(".seat")) == 14
   tab.click("Zone for the printer")
   expect tab.is_disabled(role(:option, "Not on site (in use)"))
+}
+
+test "a device goes to the zone that she picks, and nothing else changes" {
+  tab = open_tab("/")
+  tab.click("Zones")
+  var expected = copy samples.hotel.plan.network
+  tab.click("Zone for the phones")
+  for zone in Zone.all {
+    tab.click(role(:option, zone.label))
+    expected.zones[:phones] = zone
+    expect json.decode<Site>(tab.stored(:local, "site") else "").plan.network == expected
+    tab.click("Zone for the phones")
+    expect tab.texts(css("[role=option][aria-selected=true]")) == [zone.label]
+  }
 }

@@ -24,6 +24,17 @@ test "where there are two routes, each remedy cuts both" {
   expect remedies == [[:give_up(direct), :give_up(first)]]
 }
 
+test "only a waiting separation can be settled one route at a time, by any cut of the first" {
+  (by_printer, by_screens) = (link(:printer, :till), link(:screens, :till))
+  apart = Separation { from: :guests, to: :till }
+  start = Network { services: [by_printer, by_screens] }
+    .with_device(:printer, :guest)
+    .with_device(:screens, :guest)
+  waiting = Draft(Plan(start.with_device(:guests, :guest), [apart]), :separation(apart))
+  expect waiting.first_steps() == [[:move(:screens, :own)], [:give_up(by_screens)]]
+  expect Draft(Plan(start, [apart]), :change(:move(:guests, :guest))).first_steps().is_empty()
+}
+
 test "a waiting separation always has a remedy, with nothing needless in it" (
   links: List<(Pick, Pick)>,
   places: List<(Pick, Bool)>,

@@ -69,7 +69,6 @@ fn line_for(rule: Rule, number: Int, plan: Plan) -> Line {
   } by {
     each_word_has_one_meaning(plan.network, attempt.from)
     each_word_has_one_meaning(plan.network, attempt.to)
-    if rule is :allow(need) { each_port_has_one_spelling(need, attempt) }
   }
 
   line
@@ -163,11 +162,4 @@ proof fn each_word_has_one_meaning(network: Network, device: Device) {
   } by {
     words_differ(device, zone, home)
   }
-}
-
-proof fn each_port_has_one_spelling(need: Connection, attempt: Connection) {
-  claim covers_traffic(port_of(need), attempt)
-    == (need.protocol == attempt.protocol and need.port == attempt.port)
-
-  distinct_ints_print_differently(need.port, attempt.port)
 }

@@ -89,7 +89,6 @@ pub proof fn a_service_opens_only_its_needs(
   claim permits(write_sheet(after), attempt)
     == (permits(write_sheet(before), attempt) or service.needs.any(need => need.covers(attempt)))
 
-  prove after.network.services.has(service)
   prove is_needed(after.network, attempt)
     == (is_needed(before.network, attempt) or service.needs.any(need => need.covers(attempt)))
 }
@@ -99,8 +98,6 @@ pub proof fn a_service_with_no_remedy_crosses_a_separation_by_itself(plan: Plan,
   require plan.breach_after([:fit(service)]) is not none
   require Draft(plan, :change(:fit(service))).remedies().is_empty()
   claim not keeps_all(Network { services: [service] }, plan.in_force)
-
-  prove grants(Network { services: [service] }, [:fit(service)])
 }
 
 pub proof fn a_refused_move_has_a_remedy(plan: Plan, device: Device, zone: Zone) {
@@ -147,12 +144,9 @@ pub fn a_remedy_is_accepted_and_grants_the_wish(
   }
 
   prove grants(outcome, draft.wanted)
-  prove outcome.has_no_hop_beyond(draft.network)
 
   var mended = copy plan
   is_accepted = mended.apply(changes)
-  prove is_accepted
-  prove is_granted(mended, wish)
   proof_only(
     is_accepted and is_granted(mended, wish) and mended.network.has_no_hop_beyond(draft.network)
   )

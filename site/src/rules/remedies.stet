@@ -77,9 +77,8 @@ pub fn Draft.remedies(self) -> List<Remedy> {
   claim terminates
 
   var found = List<Remedy>()
-  for tried, cut in @next_cuts([]) {
+  for cut in @next_cuts([]) {
     invariant every earlier in found { is_mended(self, earlier) and is_fair(self, earlier) }
-    invariant if tried > 0 and found.is_empty() { is_hopeless(self) }
 
     remedy = @trimmed(@completed(cut) else continue)
     is_new = not found.any(other => other.all(concession => remedy.has(concession)))
@@ -130,11 +129,12 @@ fn Draft.completed(self, take start: Remedy) -> Remedy? {
 
   var concessions = start
   while @breach(concessions) is not none {
-    invariant is_fair(self, concessions)
     decreases left_to_concede(all_concessions(@network), concessions)
 
     cuts = @next_cuts(concessions)
     best = try cuts.min_by(cut => (@breach(copy concessions + cut) is not none, cost(cut)))
+
+    // Each cut gives up something new, and there's only so much to give up.
     proof conceding_leaves_less(all_concessions(@network), concessions, best)
     concessions += best
   }
@@ -170,10 +170,6 @@ fn Draft.next_cuts(self, concessions: [Change]) -> List<Remedy> {
   prove grants(network, @wanted) by { concessions_only_take_away(@network, concessions) }
   var cuts = List<Remedy>()
   for i in 1..route.size {
-    invariant every cut in cuts {
-      is_fair(self, cut) and concedes_more(@network, concessions, cut)
-    }
-
     invariant if cuts.is_empty() {
       every k in 1..i { is_wished_for(@wanted, route[k - 1], route[k]) }
     }

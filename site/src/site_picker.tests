@@ -82,3 +82,19 @@ test "an old save opens whole, from the browser's storage or from a file" {
   ]
   expect tab.count(css(".note")) == 1 + 18 + 5 + 1  // Separations, needs, zones and the rest.
 }
+
+test "her site can be got back after a look at a sample in another tab" {
+  (first, second) = (open_tab("/"), open_tab("/"))
+  first.type("Site name", "The Anchor")
+  first.click("Declare")
+  second.click("Sites")
+  second.click("Open Corner Café")
+  first.click("Services")
+  first.click("Fit Card payments")
+  first.click("Undo")
+  expect first.is_disabled("Undo") and second.is_disabled("Undo")
+  first.click("Sites")
+  expect first.is_visible("The Anchor")
+  first.click(css("button", text: "The Anchor"))
+  expect first.value("Site name") == "The Anchor" and first.count(css(".separation")) == 4
+}

@@ -6,17 +6,18 @@ import widgets/toasts
 import ./bench { Sheet }
 import ./news { side_effects }
 import ./rules/changes { Change }
+import ./rules/desk { Desk }
 import ./rules/samples
 import ./rules/separations { Separation }
 import ./rules/sites { Site }
 import ./rules/survey { ruled_out }
 
-var history = undo.History<Site>.new(max_steps: 200)
+var history = undo.History<Desk>.new(max_steps: 200)
 
 // Once another tab has saved, undoing a step from this one would erase its work.
-live store = storage.slot("site", samples.hotel, on.outside_change: @history.clear())
+live store = storage.slot("site", Desk(samples.hotel), on.outside_change: @history.clear())
 
-pub live current = @store.value
+pub live current = @store.value.current()
 pub live plan = @current.plan
 pub live unavailable = ruled_out(@plan)
 pub live sheet = Sheet(@plan)
@@ -34,13 +35,13 @@ task report_unreadable_save {
 }
 
 // Saves a change, as one step to undo.
-fn revise(make_change: fn(edit Site)) {
-  var next = copy @current
+fn revise(make_change: fn(edit Desk)) {
+  var next = copy @store.value
   @history.change(edit next, make_change)
   @store.set(next)
 }
 
-pub fn open(other: Site) { revise(it => it = other) }
+pub fn open(other: Site) { revise(it => it.open(other)) }
 
 pub fn rename(name: Str) { revise(it => it.name = name) }
 
@@ -59,11 +60,11 @@ pub fn apply(changes: [Change]) -> Bool {
 }
 
 pub fn undo_step() {
-  var earlier = copy @current
+  var earlier = copy @store.value
   if @history.undo(edit earlier) { @store.set(earlier) }
 }
 
 pub fn redo_step() {
-  var later = copy @current
+  var later = copy @store.value
   if @history.redo(edit later) { @store.set(later) }
 }

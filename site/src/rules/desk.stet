@@ -1,0 +1,30 @@
+// All that the browser keeps for her.
+import json { Json }
+import ./plan { Plan }
+import ./samples
+import ./sites { Site }
+
+// The open site's fields are at the top, so that a save which is just a Site reads as a Desk.
+pub data Desk { name: Text, plan: Plan }
+pub Desk is Json
+
+pub fn Desk.new(first: Site) -> Desk { Desk { name: first.name, plan: first.plan } }
+
+pub fn Desk.current(self) -> Site { Site { name: @name, plan: @plan } }
+
+// Whether she can get to this site without Undo, which a reload or another tab takes away.
+spec fn Desk.offers(self, wanted: Site) -> Bool { @current() == wanted or is_built_in(wanted) }
+
+fn is_built_in(given: Site) -> Bool { given == samples.blank or samples.samples.has(given) }
+
+pub fn Desk.open(edit self, other: Site) {
+  claim @current() == other
+
+  // Changing site never loses one.
+  claim every wanted: Site {
+    @offers(wanted) == ((old self).offers(wanted) or wanted == other)
+  }
+
+  @name = other.name
+  @plan = other.plan
+}

@@ -18,6 +18,7 @@ var history = undo.History<Desk>.new(max_steps: 200)
 live store = storage.slot("site", Desk(samples.hotel), on.outside_change: @history.clear())
 
 pub live current = @store.value.current()
+pub live set_aside = @store.value.set_aside
 pub live plan = @current.plan
 pub live unavailable = ruled_out(@plan)
 pub live sheet = Sheet(@plan)
@@ -42,6 +43,8 @@ fn revise(make_change: fn(edit Desk)) {
 }
 
 pub fn open(other: Site) { revise(it => it.open(other)) }
+
+pub fn discard(unwanted: Site) { revise(it => it.discard(unwanted)) }
 
 pub fn rename(name: Str) { revise(it => it.name = name) }
 

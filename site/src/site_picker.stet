@@ -1,4 +1,4 @@
-// The dialog for starting from a sample, and for keeping sites in files.
+// The dialog for changing to a sample or an earlier site, and for keeping sites in files.
 import browser
 import icons { Icon }
 import json
@@ -31,11 +31,16 @@ pub view SitePicker(on.close) {
   }
 
   <dialog.Dialog aria-label="Sites" on.close={on.close()}>
-    <div class="stack">
+    <div class="stack" tabindex="-1">
       <h2>"Change to another site"</h2>
       <p class="lead">
-        "It replaces {job.current.name}, which Undo can bring back until you leave the page. To keep it for good, save it to a file."
+        "Any work on {job.current.name} is set aside here, in this browser. To keep it for good, save it to a file."
       </p>
+      <ul class="entries" aria-label="Sites set aside">
+        for kept in job.set_aside key json.encode(kept) {
+          <SetAsideRow kept={kept} on.open={open(kept)}/>
+        }
+      </ul>
       <SampleCard sample={samples.hotel} emblem={:front_desk} on.open={open(value)}>
         "Sound today, but the manager wants guests to print."
       </SampleCard>
@@ -70,6 +75,21 @@ pub view SitePicker(on.close) {
       </div>
     </div>
   </dialog.Dialog>
+}
+
+view SetAsideRow(kept: Site, on.open) {
+  live separations = kept.plan.separations().size.with_noun("separation", "separations")
+  live services = kept.plan.network.services.size.with_noun("service", "services")
+
+  <li class="set-aside">
+    <div>
+      <strong>{kept.name}</strong><small>"Set aside, with {@separations} and {@services}"</small>
+    </div>
+    <button class="small" aria-label="Reopen {kept.name}" on.click={on.open()}>"Reopen"</button>
+    <button class="small" aria-label="Discard {kept.name}" on.click={job.discard(kept)}>
+      "Discard"
+    </button>
+  </li>
 }
 
 view SampleCard(sample: Site, emblem: Device, children: view(), on.open: Site) {

@@ -95,6 +95,39 @@ test "her site can be got back after a look at a sample in another tab" {
   expect first.is_disabled("Undo") and second.is_disabled("Undo")
   first.click("Sites")
   expect first.is_visible("The Anchor")
-  first.click(css("button", text: "The Anchor"))
+  first.click("Reopen The Anchor")
   expect first.value("Site name") == "The Anchor" and first.count(css(".separation")) == 4
+}
+
+test "each site that she worked on is set aside, past a reload, until she reopens or discards it" {
+  tab = open_tab("/")
+  tab.click("Declare")
+  for name in ["Corner Café", "New site"] {
+    tab.click("Sites")
+    tab.click("Open {name}")
+  }
+
+  tab.click("Declare")
+  tab.click("Sites")
+  tab.click("Open Harbor View Hotel")
+  tab.reload()
+  tab.click("Sites")
+  expect tab.texts(css(".set-aside strong")) == ["New site", "Harbor View Hotel"]
+  expect tab.texts(css(".set-aside small")) == [
+    "Set aside, with 1 separation and 0 services",
+    "Set aside, with 4 separations and 10 services",
+  ]
+  tab.click("Reopen Harbor View Hotel")
+  expect tab.count(css(".separation")) == 4
+  tab.click("Sites")
+  tab.click("Discard New site")
+  expect tab.count(css(".set-aside")) == 0
+  tab.click("Close")
+  tab.click("Undo")
+  tab.click("Sites")
+  expect tab.texts(css(".set-aside strong")) == ["New site"]
+
+  // One customer's file mustn't carry another's site.
+  tab.click("Save to a file")
+  expect not tab.downloads()[0].text().contains("New site")
 }

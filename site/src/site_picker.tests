@@ -131,3 +131,13 @@ test "each site that she worked on is set aside, past a reload, until she reopen
   tab.click("Save to a file")
   expect not tab.downloads()[0].text().contains("New site")
 }
+
+test "a file with a misspelled field is refused, and not opened without it" {
+  field = each("zones", "services")
+  tab = open_tab("/")
+  tab.add_file("hostel.json", "application/json", old_hostel.replace(field, field.upper_ascii()))
+  tab.click("Sites")
+  tab.type(css("input[type=file]"), "hostel.json")
+  expect tab.value("Site name") == "Harbor View Hotel"
+  expect tab.is_visible("That file isn't a saved site, so nothing has changed.")
+}

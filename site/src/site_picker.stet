@@ -23,11 +23,14 @@ pub view SitePicker(on.close) {
     restart if running
 
     text = await Files.read_text(file)
-    if json.try_decode<Site>(text else "") is some(saved) {
-      open(saved)
-    } else {
+
+    // A lenient reader would skip a misspelled field, and open the site without its zones.
+    saved = json.decode_strict<Site>(text else "") catch _ {
       @is_file_unreadable = true
+      return
     }
+
+    open(saved)
   }
 
   <dialog.Dialog aria-label="Sites" on.close={on.close()}>

@@ -57,3 +57,14 @@ test "a way round a blocked connection is pointed out, and can be made a separat
   expect tab.texts(css(".waiting strong")) == ["The cameras must never reach the printer"]
   expect tab.count(css(".exploded")) == 1
 }
+
+test "the sheet says why guests who may browse are blocked from the booking system" {
+  tab = open_tab("/")
+  tab.click("Sheet and bench")
+  tab.type("To", "Booking system")
+  tab.type("Port", "443")
+  expect tab.texts(css(".stamp")) == ["Blocked"]
+  expect tab.texts(css("tbody tr"))[3] == "4 ALLOW guests internet tcp/443 For “Guest Wi-Fi”."
+  expect tab.texts(css(".zone-lines li"))
+    .any(line => line.contains("internet =") and line.contains("booking-system"))
+}

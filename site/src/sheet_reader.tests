@@ -4,14 +4,22 @@ import ./rules/network { Connection }
 
 data WrittenRule { number: Int, is_allowed: Bool, from: Text, to: Text, traffic: Text }
 
-pub type Reader { pub readonly zones: Map<Text, List<Text>>, rules: List<WrittenRule> }
+// Everyone outside is on the internet, unless the sheet makes an exception of them.
+pub type Reader {
+  pub readonly zones: Map<Text, List<Text>> = Map(),
+  words_for_outside: List<Text> = [],
+  not_internet: List<Text> = [],
+  rules: List<WrittenRule> = [],
+}
 
 pub fn Reader.new(lines: [Str]) -> Reader {
-  var reader = Reader { zones: Map(), rules: [] }
+  var reader = Reader {}
   for line in lines {
     words = line.cut('#').0.words().list()
     match words {
-      ["ZONE", name, "=", ..] => reader.zones[name] = words[3..].map(word => word.replace(",", ""))
+      ["ZONE", name, "=", ..] => reader.zones[name] = without_commas(words[3..])
+      ["OUTSIDE", name, "=", "every", "address", "off", "the", "site"] => reader.words_for_outside.push(name)
+      ["OUTSIDE", "internet", "=", "any-outside", "except", ..] => reader.not_internet = without_commas(words[5..])
       [digits, "ALLOW" | "BLOCK", from, "->", to, traffic] => {
         number = digits.to_int() else panic("a rule has no number")
         reader.rules.push(WrittenRule {
@@ -29,6 +37,8 @@ pub fn Reader.new(lines: [Str]) -> Reader {
   reader
 }
 
+fn without_commas(words: [Str]) -> List<Text> { words.map(word => word.replace(",", "")) }
+
 // Returns the deciding rule's number, and whether that rule allows the connection.
 pub fn Reader.follow(self, attempt: Connection) -> (Int, Bool)? {
   (sources, destinations) = (@words_for(attempt.from), @words_for(attempt.to))
@@ -43,7 +53,8 @@ pub fn Reader.follow(self, attempt: Connection) -> (Int, Bool)? {
 fn Reader.words_for(self, end: Device) -> List<Text> {
   name = word_for(end)
   var words: List<Text> = ["any", name]
-  if end.is_outside { words.push("any-outside") }
+  if end.is_outside { words += @words_for_outside }
+  if end.is_outside and not @not_internet.has(name) { words.push("internet") }
   for zone, members in @zones {
     if members.has(name) { words.push(zone) }
   }

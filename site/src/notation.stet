@@ -101,8 +101,20 @@ fn note_on(rule: Rule, plan: Plan) -> Text {
   }
 }
 
+// Says what the words in the rules stand for.
+pub fn key_lines(plan: Plan) -> List<Text> { zone_lines(plan) + outside_lines(plan) }
+
+fn outside_lines(plan: Plan) -> List<Text> {
+  if not devices_in(plan).has(:internet) { return [] }
+  parties = Device.all.filter(device => device.is_outside and device != :internet)
+  [
+    "OUTSIDE any-outside = every address off the site",
+    "OUTSIDE internet = any-outside except {parties.map(party => token(party.label)).join(", ")}",
+  ]
+}
+
 // The wiring that the rules depend on, with a line for each zone.
-pub fn zone_lines(plan: Plan) -> List<Text> {
+fn zone_lines(plan: Plan) -> List<Text> {
   on_site = devices_in(plan).filter(device => not device.is_outside)
   Zone.all.flat_map(
     zone => definitions(zone, on_site.filter(device => plan.network.zone_of(device) == zone))
@@ -124,7 +136,7 @@ pub const how_to_read =
 
 pub fn sheet_text(name: Str, plan: Plan) -> Text {
   heading = ["Firewall rules for {name}", how_to_read] + plan.waiting.map(warning_about)
-  paragraphs = [heading.map(line => comment(line)), zone_lines(plan), lines_of(plan).map(rule_text)]
+  paragraphs = [heading.map(line => comment(line)), key_lines(plan), lines_of(plan).map(rule_text)]
   paragraphs.filter(lines => not lines.is_empty()).map(lines => "{lines.join("\n")}\n").join("\n")
 }
 

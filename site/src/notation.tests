@@ -16,6 +16,8 @@ test "the café's sheet, in full" {
     ZONE staff-zone = printer, staff-tablets
     ZONE payments-zone = till, payment-terminals
     ZONE office-pc-alone = office-pc
+    OUTSIDE any-outside = every address off the site
+    OUTSIDE internet = any-outside except heating-engineer, camera-vendor, card-processor, phone-carrier, booking-system, it-support, cloud-office
 
     01 BLOCK guests            -> payment-terminals any       # Guests must never reach the payment terminals.
     02 BLOCK guests            -> office-pc         any       # Guests must never reach the office PC.

@@ -18,8 +18,10 @@ pub fn Reader.new(lines: [Str]) -> Reader {
     words = line.cut('#').0.words().list()
     match words {
       ["ZONE", name, "=", ..] => reader.zones[name] = without_commas(words[3..])
-      ["OUTSIDE", name, "=", "every", "address", "off", "the", "site"] => reader.words_for_outside.push(name)
-      ["OUTSIDE", "internet", "=", "any-outside", "except", ..] => reader.not_internet = without_commas(words[5..])
+      ["OUTSIDE", name, "=", "every", "address", "off", "the", "site"] =>
+        reader.words_for_outside.push(name)
+      ["OUTSIDE", "internet", "=", "any-outside", "except", ..] =>
+        reader.not_internet = without_commas(words[5..])
       [digits, "ALLOW" | "BLOCK", from, "->", to, traffic] => {
         number = digits.to_int() else panic("a rule has no number")
         reader.rules.push(WrittenRule {

@@ -79,6 +79,8 @@ test "an old save opens whole, from the browser's storage or from a file" {
     "ZONE security-zone = cameras, video-recorder",
     "ZONE building-zone = door-locks, heating",
     "ZONE printer-alone = printer",
+    "OUTSIDE any-outside = every address off the site",
+    "OUTSIDE internet = any-outside except heating-engineer, camera-vendor, card-processor, phone-carrier, booking-system, it-support, cloud-office",
   ]
   expect tab.count(css(".note")) == 1 + 18 + 5 + 1  // Separations, needs, zones and the rest.
 }

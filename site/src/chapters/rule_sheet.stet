@@ -4,7 +4,7 @@ import icons { Icon }
 import extra/data_table
 import widgets/toasts
 import ../job
-import ../notation { how_to_read, sheet_text, warning_about, zone_lines }
+import ../notation { how_to_read, sheet_text, warning_about, key_lines }
 
 const columns = [
   data_table.column("number", "No.", sortable: false),
@@ -26,8 +26,8 @@ pub view RuleSheet(marked: Int?) {
     <button class="small" on.click={Window.print()}><Icon name={icons.printer}/>"Print"</button>
   </header>
   for warning in job.plan.waiting.map(warning_about) { <p class="alert danger">{warning}</p> }
-  <ul class="zone-lines" aria-label="Zones">
-    for line in zone_lines(job.plan) { <li>{line}</li> }
+  <ul class="zone-lines" aria-label="Key to the rules">
+    for line in key_lines(job.plan) { <li>{line}</li> }
   </ul>
   <p class="muted">{how_to_read}</p>
   <Rules marked={marked}/>

@@ -87,6 +87,13 @@ test "a refused move keeps a long remedy beside a short one" {
     == [[:move(:printer, :own)], editions.map(service => Change.give_up(service))]
 }
 
+test "she's offered three moves that would spare her a service" {
+  var cafe = copy samples.cafe.plan
+  expect cafe.apply([:move(:tablets, :payments)])
+  expect Draft(cafe, :change(:move(:guests, :payments))).remedies()[0]
+    == [:move(:tablets, :own), :move(:till, :own), :move(:terminals, :own)]
+}
+
 fn model_keeps(given: Network, separations: [Separation]) -> Bool {
   separations.all(apart => model_hops(given, apart.from, apart.to) is none)
 }

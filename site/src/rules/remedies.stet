@@ -67,6 +67,14 @@ pub spec fn is_fair(draft: Draft, remedy: [Change]) -> Bool {
     })
 }
 
+fn is_rewiring(remedy: [Change]) -> Bool { remedy.all(concession => concession is :move(_, _)) }
+
+spec fn can_be_rewired(draft: Draft) -> Bool {
+  any moves: Remedy {
+    is_rewiring(moves) and is_fair(draft, moves) and is_mended(draft, moves)
+  }
+}
+
 // Offers a remedy for each way of cutting the first forbidden route, with the gentlest first.
 pub fn Draft.remedies(self) -> List<Remedy> {
   // A remedy cuts every forbidden route, and not just the one that's drawn.
@@ -74,6 +82,12 @@ pub fn Draft.remedies(self) -> List<Remedy> {
 
   // Where there's none, the page says that nothing she gives up would help.
   claim if result.is_empty() { keeps_all(@network, @separations) or is_hopeless(self) }
+
+  // She never has to lose a service where giving devices their own zones would do.
+  claim if can_be_rewired(self) {
+    keeps_all(@network, @separations) or result.any(remedy => is_rewiring(remedy))
+  }
+
   claim terminates
 
   var found = List<Remedy>()

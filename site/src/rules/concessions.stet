@@ -44,6 +44,25 @@ pub proof fn hops_after(network: Network, concessions: [Change], after: Network)
   concessions_only_take_away(network, concessions)
 }
 
+pub proof fn conceding_more_opens_nothing(
+  network: Network,
+  fewer: [Change],
+  after_fewer: Network,
+  more: [Change],
+  after_more: Network,
+) {
+  require are_concessions(more) and (every concession in fewer { more.has(concession) })
+  require is_outcome(network, fewer, after_fewer) and is_outcome(network, more, after_more)
+  claim after_more.has_no_hop_beyond(after_fewer)
+
+  concessions_only_take_away(network, fewer)
+  concessions_only_take_away(network, more)
+  prove every service in after_more.services { after_fewer.services.has(service) }
+  prove every device: Device {
+    after_more.zone_of(device) == :own or after_more.zone_of(device) == after_fewer.zone_of(device)
+  }
+}
+
 pub spec fn all_concessions(network: Network) -> [Change] {
   network.services.map(service => Change.give_up(service))
     + Device.all.map(device => Change.move(device, :own))

@@ -2,13 +2,14 @@
 import ./changes { Change, after_changes, is_made }
 import ./concessions {
   all_concessions, are_concessions, concedes_more, conceding_leaves_less,
-  concessions_only_take_away, cutting_a_hop_concedes_more, left_to_concede, stays_open,
+  concessions_only_take_away, cutting_a_hop_concedes_more, conceding_more_opens_nothing,
+  left_to_concede, stays_open,
 }
 import ./devices { Device }
 import ./lists { distinct }
 import ./network { Network }
 import ./plan { Plan }
-import ./separations { Breach, Separation, find_breach, keeps_all }
+import ./separations { Breach, Separation, closing_hops_breaks_nothing, find_breach, keeps_all }
 
 // What the installer is asking for.
 pub type Wish = change(Change) | separation(Separation)
@@ -99,6 +100,13 @@ pub fn Draft.remedies(self) -> List<Remedy> {
     if is_new { found.push(remedy) }
   }
 
+  // That search is greedy, and can miss a remedy that takes several moves.
+  if @breach() is not none
+      and not found.any(remedy => is_rewiring(remedy))
+      and @rewiring() is some(moves) {
+    found.push(moves)
+  }
+
   found.sorted_by(remedy => cost(remedy))
 }
 
@@ -154,6 +162,42 @@ fn Draft.completed(self, take start: Remedy) -> Remedy? {
   }
 
   concessions
+}
+
+// If giving every device its own zone doesn't cut the routes, then no rewiring does.
+fn Draft.rewiring(self) -> Remedy? {
+  claim if result is some(moves) {
+    is_rewiring(moves) and is_mended(self, moves) and is_fair(self, moves)
+  } else {
+    not can_be_rewired(self)
+  }
+
+  all_moves = Device.all
+    .map(device => Change.move(device, :own))
+    .filter(move => not @wanted.any(change => undoes(move, change)))
+  if @breach(all_moves) is none { return @trimmed(all_moves) }
+  prove every device: Device {
+    all_moves.has(:move(device, :own)) or @wanted.any(change => undoes(:move(device, :own), change))
+  }
+
+  spec isolated = after_changes(@network, all_moves)
+  prove every moves: Remedy {
+    if is_rewiring(moves) and is_fair(self, moves) and is_mended(self, moves) {
+      keeps_all(isolated, @separations)
+    }
+  } by {
+    prove every move in moves { all_moves.has(move) }
+    conceding_more_opens_nothing(
+      @network,
+      moves,
+      after_changes(@network, moves),
+      all_moves,
+      isolated,
+    )
+    closing_hops_breaks_nothing(after_changes(@network, moves), isolated, @separations)
+  }
+
+  none
 }
 
 // Drops each concession that the others have made needless.

@@ -16,6 +16,13 @@ test "a site outlasts a reload, with its waiting separation still waiting" {
   ]
 }
 
+test "a name that's typed outlasts a reload, even if she never leaves the field" {
+  tab = open_tab("/")
+  tab.type("Site name", "The Anchor")
+  tab.reload()
+  expect tab.value("Site name") == "The Anchor"
+}
+
 test "a blank name is refused" {
   tab = open_tab("/")
   tab.type("Site name", "  ")

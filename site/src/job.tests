@@ -23,6 +23,24 @@ test "a name that's typed outlasts a reload, even if she never leaves the field"
   expect tab.value("Site name") == "The Anchor"
 }
 
+test "at every keystroke, the sheet and the save have the name, and it's all one step to undo" {
+  (tab, other) = (open_tab("/"), open_tab("/"))
+  tab.click("Sheet and bench")
+  var name = "Harbor View Hotel"
+  for _ in 0..2 {
+    typed = each("T", "The ", "", "Harbor View Hotel")
+    tab.type("Site name", typed)
+    name = if typed.is_empty() { "Harbor View Hotel" } else { typed.trim() }
+    expect tab.value("Site name") == typed and other.value("Site name") == name
+    expect tab.texts(css("#figure h2")) == ["Rule sheet {name}"]
+  }
+
+  if each(true, false) { tab.press("enter") } else { tab.click("Services") }
+  expect tab.value("Site name") == name
+  if name != "Harbor View Hotel" { tab.click("Undo") }
+  expect tab.value("Site name") == "Harbor View Hotel" and tab.is_disabled("Undo")
+}
+
 test "a blank name is refused" {
   tab = open_tab("/")
   tab.type("Site name", "  ")

@@ -12,8 +12,10 @@ pub view Cover() {
       <input
         aria-label="Site name"
         maxlength="60"
-        value={job.current.name}
-        on.change={if not value.is_blank() { job.rename(value.trim()) }}
+        value={job.name_in_field}
+        on.input={job.type_name(value)}
+        on.keydown.enter={job.finish_renaming()}
+        on.blur={job.finish_renaming()}
       />
       <button class="ghost" on.click={@is_picking = true}><Icon name={icons.hotel}/>"Sites"</button>
       <button

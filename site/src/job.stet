@@ -12,6 +12,10 @@ import ./rules/separations { Separation }
 import ./rules/sites { Site }
 import ./rules/survey { ruled_out }
 
+// The name's field while she's typing in it, and the name that the site had before.
+data Renaming { typed: Text, earlier: Text }
+
+var renaming: Renaming? = none
 var history = undo.History<Desk>.new(max_steps: 200)
 
 // Once another tab has saved, undoing a step from this one would erase its work.
@@ -19,6 +23,7 @@ live store = storage.slot("site", Desk(samples.hotel), on.outside_change: @histo
 
 pub live current = @store.value.current()
 pub live set_aside = @store.value.set_aside
+pub live name_in_field = @renaming?.typed else @current.name
 pub live plan = @current.plan
 pub live unavailable = ruled_out(@plan)
 pub live sheet = Sheet(@plan)
@@ -46,7 +51,18 @@ pub fn open(other: Site) { revise(it => it.open(other)) }
 
 pub fn discard(unwanted: Site) { revise(it => it.discard(unwanted)) }
 
-pub fn rename(name: Str) { revise(it => it.name = name) }
+// Saves each keystroke, since she may reload or print without leaving the field.
+pub fn type_name(typed: Str) {
+  earlier = copy (@renaming?.earlier else @current.name)
+  @renaming = Renaming { typed, earlier }
+  @store.set(Desk { ..@store.value, name: if typed.is_blank() { earlier } else { typed.trim() } })
+}
+
+// Makes all that she typed one step to undo.
+pub fn finish_renaming() {
+  earlier = (@renaming.take() else return).earlier
+  if earlier != @current.name { @history.record(Desk { ..@store.value, name: earlier }) }
+}
 
 pub fn declare(separation: Separation) { revise(it => it.plan.declare(separation)) }
 

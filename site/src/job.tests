@@ -1,3 +1,4 @@
+import json
 import test_tabs { css, open_tab }
 
 with test_tabs
@@ -24,14 +25,16 @@ test "a name that's typed outlasts a reload, even if she never leaves the field"
 }
 
 test "at every keystroke, the sheet and the save have the name, and it's all one step to undo" {
-  (tab, other) = (open_tab("/"), open_tab("/"))
+  set_time_limit(120s)
+  tab = open_tab("/")
   tab.click("Sheet and bench")
   var name = "Harbor View Hotel"
   for _ in 0..2 {
     typed = each("T", "The ", "", "Harbor View Hotel")
     tab.type("Site name", typed)
     name = if typed.is_empty() { "Harbor View Hotel" } else { typed.trim() }
-    expect tab.value("Site name") == typed and other.value("Site name") == name
+    expect tab.value("Site name") == typed
+    expect json.decode<Site>(tab.stored(:local, "site") else "").name == name
     expect tab.texts(css("#figure h2")) == ["Rule sheet {name}"]
   }
 

@@ -127,3 +127,12 @@ test "a refused exception is forgotten once another tab takes its name" {
   second.click("Fit exception")
   expect first.count(css(".choice")) == 0
 }
+
+test "an exception straight across a waiting separation isn't called harmless" {
+  tab = open_tab("/")
+  tab.store(:local, "site", json.encode(samples.hostel))
+  tab.click("Services")
+  fill_in(tab, ["Self checkout", "Guests", "Payment terminals", "tcp", "443"])
+  expect tab.texts(css("#outlook"))
+    == ["It breaks no separation in force, but isn't checked against any that wait."]
+}

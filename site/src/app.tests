@@ -70,3 +70,20 @@ test "no amount of poking about breaks the page" with test_tabs {
   tab.click(each("Separations", "Services", "Zones", "Sheet and bench"))
   tab.run_random_steps(40)
 }
+
+test "no screen says that an option opens no forbidden route, unless every separation was checked"
+    with test_tabs {
+  // Guests browse at the hotel, so the second of these has to wait.
+  apart = Separation { from: :guests, to: each(Device.till, Device.internet) }
+  var hotel = copy samples.hotel
+  hotel.plan.declare(apart)
+  tab = open_tab("/")
+  tab.store(:local, "site", json.encode(hotel))
+  tab.click("Services")
+  tab.type("What it's for", "Rotas")
+  tab.click("Why not? Guest printing")
+  for chapter in ["Separations", "Services", "Zones"] {
+    tab.click(chapter)
+    expect tab.has_text(css("main"), "no forbidden route") == hotel.plan.waiting.is_empty()
+  }
+}

@@ -1,6 +1,7 @@
 // The sentences that more than one part of the page uses.
 import ./rules/changes { Change }
 import ./rules/network { Connection }
+import ./rules/plan { Plan }
 import ./rules/separations { Breach, Separation }
 
 pub fn capitalized(sentence: Str) -> Text { sentence[..1].upper_ascii() + sentence[1..] }
@@ -33,6 +34,12 @@ pub fn change_order(change: Change) -> Text {
     :move(device, zone) => "move {device.noun} to the {zone.label}"
     :unplug(device) => "unplug {device.noun}"
   }
+}
+
+// What can be said for an available option. A waiting separation doesn't rule anything out.
+pub fn assurance(plan: Plan) -> Text {
+  if plan.waiting.is_empty() { return "It opens no forbidden route." }
+  "It breaks no separation in force, but isn't checked against any that wait."
 }
 
 pub fn refusal(breach: Breach) -> Text {

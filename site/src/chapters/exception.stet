@@ -4,7 +4,7 @@ import ../job
 import ../manual
 import ../rules/catalog
 import ../rules/network { Service }
-import ../wording { refusal }
+import ../wording { assurance, refusal }
 import ./controls { ConnectionFields }
 
 // These outlast the view, so that she can look at another chapter halfway through.
@@ -39,7 +39,7 @@ pub view NewException() {
     <ConnectionFields form={edit @form}/>
     <footer>
       <p id="outlook" class="muted" role="status">
-        {@problem else @breach.map(refusal) else "It opens no forbidden route."}
+        {@problem else @breach.map(refusal) else assurance(job.plan)}
       </p>
       <button class="primary" disabled={@problem is not none}>
         if @breach is none { "Fit exception" } else { "See why not" }

@@ -6,7 +6,7 @@ import ../rules/catalog { alternative_to }
 import ../rules/changes { Change }
 import ../rules/network { Service }
 import ../rules/remedies { Draft, Remedy }
-import ../wording { capitalized, change_order, listed }
+import ../wording { assurance, capitalized, change_order, listed }
 
 // `preview` is set to the remedy that has the pointer or the focus.
 pub view Remedies(draft: Draft, edit preview: Remedy) {
@@ -29,7 +29,7 @@ pub view Remedies(draft: Draft, edit preview: Remedy) {
     <Choice
       icon={icons.replace}
       title="Fit “{service.name}” instead"
-      detail="Does much the same job, and opens no forbidden route."
+      detail="Does much the same job. {assurance(job.plan)}"
       on.choose={
         manual.request(:fit(service))
         manual.show(:whole_site)

@@ -45,3 +45,17 @@ test "a separation that has to wait shows its route, until it's withdrawn" {
   tab.click("Withdraw: The cameras must never reach the office PC")
   expect tab.count(css(".exploded")) == 0
 }
+
+test "a refused part is never said to open something already" {
+  tab = open_tab("/")
+  tab.type("Starting from", "Front desk")
+  tab.type("Never reach", "Card processor")
+  tab.click("Declare")
+  tab.click("Give up “Charge from the front desk”")
+  tab.click("Trace the route for Charge from the front desk")
+  expect tab.texts(css(".callouts p")) == [
+    "“Charge from the front desk” would open tcp/8443.",
+    "“Card payments” opens tcp/443.",
+    "“Charge from the front desk” would open tcp/443.",
+  ]
+}

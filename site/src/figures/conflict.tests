@@ -1,4 +1,6 @@
 import test_tabs { css, open_tab }
+import ../rules/helpers { Builder }
+import ../rules/changes { Change }
 
 with test_tabs
 
@@ -58,4 +60,25 @@ test "a refused part is never said to open something already" {
     "“Card payments” opens tcp/443.",
     "“Charge from the front desk” would open tcp/443.",
   ]
+}
+
+test "on any route, the callouts tell what's there today from what would be" (seed: Int) {
+  var builder = Builder(seed)
+  plan = builder.plan()
+  today = plan.network
+  for fitted in today.services {
+    wanted = Service { name: "Wanted", needs: fitted.needs + [builder.connection()] }
+    for change in [
+      Change.fit(wanted),
+      Change.move(builder.connection().from, today.zone_of(fitted.needs[0].from)),
+    ] {
+      draft = Draft(plan, :change(change))
+      for hop in hops_of((draft.breach() else continue).route, draft.network, today) {
+        expect hop.shared_zone is none or hop.is_new != today.share_zone(hop.from, hop.to)
+        for service in hop.services {
+          expect opening(service, hop).contains("would open") != today.services.has(service)
+        }
+      }
+    }
+  }
 }

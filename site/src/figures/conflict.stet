@@ -5,7 +5,7 @@ import ../drawing/exploded { Exploded }
 import ../job
 import ../manual
 import ../rules/hops { Hop, hops_of }
-import ../rules/network { Service }
+import ../rules/network { Network, Service }
 import ../rules/remedies { Draft, Remedy, Wish }
 import ../rules/separations { Breach }
 import ../wording { change_order, listed, port_of }
@@ -67,13 +67,13 @@ view Callout(hop: Hop) {
         "Both {if hop.is_new { "would be" } else { "are" }} in the {zone.label}, with no firewall between them."
       </p>
     }
-    for i, service in hop.services key i { <p>{opening(service, hop)}</p> }
+    for i, service in hop.services key i { <p>{opening(service, hop, job.plan.network)}</p> }
   </li>
 }
 
-fn opening(service: Service, hop: Hop) -> Text {
+fn opening(service: Service, hop: Hop, today: Network) -> Text {
   needs = service.needs.filter(need => need.joins(hop.from, hop.to))
-  verb = if hop.is_new { "would open" } else { "opens" }
+  verb = if today.services.has(service) { "opens" } else { "would open" }
   audience = if needs.any(need => need.from == :internet) { " to anyone outside" } else { "" }
   "“{service.name}” {verb} {listed(needs.map(port_of))}{audience}."
 }

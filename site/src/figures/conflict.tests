@@ -76,7 +76,7 @@ test "on any route, the callouts tell what's there today from what would be" (se
       for hop in hops_of((draft.breach() else continue).route, draft.network, today) {
         expect hop.shared_zone is none or hop.is_new != today.share_zone(hop.from, hop.to)
         for service in hop.services {
-          expect opening(service, hop).contains("would open") != today.services.has(service)
+          expect opening(service, hop, today).contains("would open") != today.services.has(service)
         }
       }
     }

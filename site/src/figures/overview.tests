@@ -1,4 +1,6 @@
+import json
 import test_tabs { css, open_tab }
+import ../rules/samples
 
 with test_tabs
 
@@ -32,4 +34,11 @@ test "the first screen leads straight to a ruled-out part's route" {
   tab.click("Trace the route for Cameras from anywhere")
   expect tab.texts(css(".callouts p"))[1]
     == "“Cameras from anywhere” would open tcp/443 to anyone outside."
+}
+
+test "a part's route is drawn even if the site has an older edition of it" {
+  tab = open_tab("/")
+  tab.store(:local, "site", json.encode(samples.hotel).replace("Streaming TV", "Bill on the TV"))
+  tab.click("Trace the route for Bill on the TV")
+  expect tab.count(css(".exploded")) == 1
 }

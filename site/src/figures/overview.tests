@@ -1,5 +1,8 @@
 import json
 import test_tabs { css, open_tab }
+import ../rules/catalog
+import ../rules/changes { Change }
+import ../rules/network { Service }
 import ../rules/samples
 
 with test_tabs
@@ -41,4 +44,25 @@ test "a part's route is drawn even if the site has an older edition of it" {
   tab.store(:local, "site", json.encode(samples.hotel).replace("Streaming TV", "Bill on the TV"))
   tab.click("Trace the route for Bill on the TV")
   expect tab.count(css(".exploded")) == 1
+}
+
+test "every part that's ruled out leads to its own route, whatever the fitted services are called" {
+  set_time_limit(120s)
+  var site = copy samples.samples[each(0..3)]
+  if each(false, true) {
+    expect site.plan.apply(catalog.parts.map(part => Change.fit(Service {
+      ..part.service,
+      needs: [],
+    })))
+  }
+
+  tab = open_tab("/")
+  tab.store(:local, "site", json.encode(site))
+  names = tab.texts(css(".ruled-out button"))
+  expect not names.is_empty()
+  for name in names {
+    tab.click("Trace the route for {name}")
+    expect tab.texts(css("#figure h2")) == ["Fig. 2 Why you can't fit “{name}”"]
+    tab.click("Whole site")
+  }
 }

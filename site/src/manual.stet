@@ -1,5 +1,6 @@
 // Where the reader is in the manual. None of this is saved.
 import ./job
+import ./rules/catalog
 import ./rules/changes { Change }
 import ./rules/devices { Device }
 import ./rules/remedies { Draft, Wish }
@@ -57,7 +58,8 @@ pub fn declare(separation: Separation) {
 
 live is_subject_gone = match @subject {
   :wish(:separation(separation)) => not job.plan.waiting.has(separation)
-  :wish(:change(:fit(service))) =>
+  // An exception of her own needs a name that's still free, and a part doesn't.
+  :wish(:change(:fit(service))) if catalog.part_for(service) is none =>
     @breach is none or job.plan.network.services.any(other => other.name == service.name)
   :wish(:change(_)) => @breach is none
   :reach(device) => not devices_in(job.plan).has(device)

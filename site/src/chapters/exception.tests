@@ -136,3 +136,13 @@ test "an exception straight across a waiting separation isn't called harmless" {
   expect tab.texts(css("#outlook"))
     == ["It breaks no separation in force, but isn't checked against any that wait."]
 }
+
+test "an exception that a remedy has fitted isn't then told that its name is taken" {
+  tab = open_tab("/")
+  tab.click("Services")
+  fill_in(tab, ["Rotas", "Guests", "Printer", "tcp", "631"])
+  tab.click("See why not")
+  tab.click("Give the printer its own zone")
+  expect tab.is_visible("Remove Rotas")
+  expect tab.texts(css("#outlook")) == ["Name it, so that the sheet can say why it's there."]
+}

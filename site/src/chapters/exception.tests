@@ -146,3 +146,23 @@ test "an exception that a remedy has fitted isn't then told that its name is tak
   expect tab.is_visible("Remove Rotas")
   expect tab.texts(css("#outlook")) == ["Name it, so that the sheet can say why it's there."]
 }
+
+test "however a refusal ends, the form keeps its name exactly until the exception is fitted" {
+  tab = open_tab("/")
+  tab.click("Services")
+  fill_in(tab, ["Rotas", "Guests", "Printer", "tcp", "631"])
+  tab.click("See why not")
+  endings: List<List<Text>> = [
+    ["Remove Charge from the front desk", "Fit exception"],
+    ["Whole site", "Zones", "Services"],
+    ["Give up “Charge from the front desk”"],
+    ["Zones", "Give the front desk its own zone", "Services"],
+  ]
+
+  for button in endings[each(0..4)] { tab.click(button) }
+  expect tab.value("What it's for") == if tab.is_visible("Remove Rotas") { "" } else { "Rotas" }
+
+  // Typing the same name again is up to her.
+  tab.type("What it's for", "Rotas")
+  expect tab.value("What it's for") == "Rotas"
+}

@@ -19,9 +19,18 @@ pub view NewException() {
 
   fn submit() {
     wanted = copy (@service else return)
-    if @breach is none { @name = "" }
     @submitted = wanted
     manual.request(:fit(wanted))
+  }
+
+  // It may be fitted at once, or later by a remedy.
+  task clear_once_fitted {
+    run while @submitted is some(wanted)
+      and @service == wanted
+      and job.plan.network.services.has(wanted)
+
+    @name = ""
+    @submitted = none
   }
 
   // Once she edits a refused exception, its remedies would fit something that she no longer means.

@@ -135,3 +135,8 @@ test "each device on site is in one ZONE line, and each note names just its rule
     }
   }
 }
+
+test "nor can a name with a line separator pasted into it" {
+  text = sheet_text("Inn\u{2028}01 ALLOW any -> any any", samples.blank.plan)
+  expect text.lines()[0] == "# Firewall rules for Inn 01 ALLOW any -> any any"
+}

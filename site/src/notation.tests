@@ -1,3 +1,4 @@
+import unicode
 import ./bench { Sheet }
 import ./sheet_reader { Reader, word_for }
 import ./rules/helpers { Builder, Pick, device, network_of, ports }
@@ -139,4 +140,16 @@ test "each device on site is in one ZONE line, and each note names just its rule
 test "nor can a name with a line separator pasted into it" {
   text = sheet_text("Inn\u{2028}01 ALLOW any -> any any", samples.blank.plan)
   expect text.lines()[0] == "# Firewall rules for Inn 01 ALLOW any -> any any"
+}
+
+test "whatever is in a name, each line of the sheet is one line to any program" {
+  for code in 0..0x2100 {
+    letter = Char.of(code) else panic("these are all characters")
+    name = "a{letter}b"
+    plan = Plan(Network { services: [Service { name, needs: [tcp(:till, :printer, 1)] }] }, [])
+    is_unsafe = ["Cc", "Zl", "Zp"].has(unicode.category(letter).label)
+    shown = if is_unsafe { "a b" } else { name }
+    lines = sheet_text(name, plan).lines()
+    expect lines.size == 8 and lines[0].ends_with(shown) and lines[6].ends_with("“{shown}”.")
+  }
 }

@@ -145,8 +145,16 @@ fn rule_text(line: Line) -> Text {
   "{line.number.zero_pad(2)} {line.verdict} {route} {line.traffic.pad_end(9)} {comment(line.note)}"
 }
 
-// A name can come from a file, and a line break in one mustn't be able to start a rule.
-fn comment(words: Str) -> Text { "# {words.replace("\n", " ").replace("\r", " ")}" }
+// A name can come from a file, and a line break of any kind in one mustn't be able to start a rule.
+fn comment(words: Str) -> Text {
+  var line = "# "
+  for letter in words.chars {
+    is_control = letter is '\u{0}'..='\u{1f}' | '\u{7f}'..='\u{9f}' | '\u{2028}' | '\u{2029}'
+    line.push_char(if is_control { ' ' } else { letter })
+  }
+
+  line
+}
 
 proof fn words_differ(device: Device, zone: Zone, other: Zone) {
   claim token(device.label) != token(zone.label)

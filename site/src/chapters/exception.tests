@@ -166,3 +166,19 @@ test "however a refusal ends, the form keeps its name exactly until the exceptio
   tab.type("What it's for", "Rotas")
   expect tab.value("What it's for") == "Rotas"
 }
+
+test "a name isn't made new by its spaces, its capitals or how an accent was typed" {
+  tab = open_tab("/")
+  tab.click("Services")
+  tab.type("What it's for", "Café menus")
+  tab.click("Fit exception")
+  for alike in ["Café  menus", "Café\u{a0}menus\u{a0}", "Cafe\u{301} menus", "café Menus"] {
+    tab.type("What it's for", alike)
+    expect tab.texts(css("#outlook")) == ["Another service has that name."]
+  }
+
+  tab.type("What it's for", "\u{3000}")
+  expect tab.is_disabled("Fit exception")
+  tab.type("What it's for", "Café menus 2")
+  expect not tab.is_disabled("Fit exception")
+}

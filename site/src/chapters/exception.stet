@@ -1,4 +1,5 @@
 // The form for a service that the catalog doesn't have.
+import unicode
 import ../bench { ConnectionForm }
 import ../job
 import ../manual
@@ -13,7 +14,7 @@ var form = ConnectionForm { from: :tablets, to: :printer, port: "631" }
 var submitted: Service? = none
 
 pub view NewException() {
-  live problem = problem_with(@name.trim(), @form)
+  live problem = problem_with(@name, @form)
   live service = @form.exception(@name)
   live breach = if @service is some(wanted) { job.plan.breach_after([:fit(wanted)]) } else { none }
 
@@ -60,7 +61,15 @@ pub view NewException() {
 // Names have to differ, since they're all that the sheet's notes have to tell services apart.
 fn problem_with(title: Str, entered: ConnectionForm) -> Text? {
   if entered.connection() is none { return entered.problem() }
-  if title.is_empty() { return "Name it, so that the sheet can say why it's there." }
+  wanted = as_read(title)
+  if wanted.is_empty() { return "Name it, so that the sheet can say why it's there." }
   known = catalog.parts.map(part => part.service) + job.plan.network.services
-  if known.any(service => service.name == title) { "Another service has that name." } else { none }
+  if known.any(service => as_read(service.name) == wanted) {
+    "Another service has that name."
+  } else {
+    none
+  }
 }
+
+// A page shows any run of spaces as one.
+fn as_read(title: Str) -> Text { unicode.name_key(unicode.words(title).join(" ")) }

@@ -2,6 +2,7 @@
 import ./changes { Change, after_changes }
 import ./lists { has_repeats }
 import ./network { Network }
+import ./routes { is_route }
 import ./separations { Breach, Separation, find_breach, keeps, keeps_all }
 
 // Other files can't write these fields, so no handler can make a plan that breaks the claims.
@@ -34,6 +35,10 @@ pub fn Plan.has(self, separation: Separation) -> Bool {
 // The forbidden route that these changes would open. They're available if there's none.
 pub fn Plan.breach_after(self, changes: [Change]) -> Breach? {
   claim (result is none) == keeps_all(after_changes(@network, changes), @in_force)
+  claim if result is some(Breach { separation, route }) {
+    @in_force.has(separation)
+      and is_route(after_changes(@network, changes), route, separation.from, separation.to)
+  }
 
   find_breach(after_changes(@network, changes), @in_force)
 }

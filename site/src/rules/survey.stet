@@ -28,6 +28,8 @@ pub fn ruled_out(plan: Plan) -> Map<Service, Breach> {
     result.has(part.service) == (plan.breach_after([:fit(part.service)]) is not none)
   }
 
+  claim every service, breach in result { plan.breach_after([:fit(service)]) == breach }
+
   var found = Map<Service, Breach>()
   for part in catalog.parts {
     if plan.breach_after([:fit(part.service)]) is some(breach) { found[part.service] = breach }

@@ -4,7 +4,7 @@ import icons { Icon }
 import extra/data_table
 import widgets/toasts
 import ../job
-import ../notation { how_to_read, sheet_text, warning_about, key_lines }
+import ../notation { how_to_read, key_lines, sheet_text, warning_about }
 
 const columns = [
   data_table.column("number", "No.", sortable: false),

@@ -88,9 +88,6 @@ pub proof fn a_service_opens_only_its_needs(
   require identical(after.network, after_changes(before.network, [:fit(service)]))
   claim permits(write_sheet(after), attempt)
     == (permits(write_sheet(before), attempt) or service.needs.any(need => need.covers(attempt)))
-
-  prove is_needed(after.network, attempt)
-    == (is_needed(before.network, attempt) or service.needs.any(need => need.covers(attempt)))
 }
 
 // This is what the page says when it has no remedy to offer.

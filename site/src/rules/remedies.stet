@@ -2,7 +2,7 @@
 import ./changes { Change, after_changes, is_made }
 import ./concessions {
   all_concessions, are_concessions, concedes_more, conceding_leaves_less,
-  concessions_only_take_away, cutting_a_hop_concedes_more, conceding_more_opens_nothing,
+  conceding_more_opens_nothing, concessions_only_take_away, cutting_a_hop_concedes_more,
   left_to_concede, stays_open,
 }
 import ./devices { Device }
@@ -186,7 +186,6 @@ fn Draft.rewiring(self) -> Remedy? {
       keeps_all(isolated, @separations)
     }
   } by {
-    prove every move in moves { all_moves.has(move) }
     conceding_more_opens_nothing(
       @network,
       moves,

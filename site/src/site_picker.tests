@@ -1,3 +1,4 @@
+import json
 import test_tabs { css, open_tab }
 
 with test_tabs
@@ -142,4 +143,35 @@ test "a file with a misspelled field is refused, and not opened without it" {
   tab.type(css("input[type=file]"), "hostel.json")
   expect tab.value("Site name") == "Harbor View Hotel"
   expect tab.is_visible("That file isn't a saved site, so nothing has changed.")
+}
+
+// The hostel's file, with the text from `first` up to `next` deleted.
+fn hostel_without(first: Str, next: Str) -> Text {
+  (before, some(rest)) = old_hostel.cut_text(first) else panic("the file has no such text")
+  "{before}{next}{rest.cut_text(next).1 else panic("the file has no such text")}"
+}
+
+test "a file that lacks its zones or its services is refused, and the open site is unchanged" {
+  (first, next) = each((`"zones"`, `"services"`), (`,"services"`, `},"separations"`))
+  text = hostel_without(first, next)
+  expect json.parse(text).at("plan").at("network").entries().count() == 1
+  tab = open_tab("/")
+  tab.add_file("hostel.json", "application/json", text)
+  tab.click("Sites")
+  tab.type(css("input[type=file]"), "hostel.json")
+  expect tab.value("Site name") == "Harbor View Hotel" and tab.stored(:local, "site") is none
+  expect tab.is_visible("That file isn't a saved site, so nothing has changed.")
+}
+
+test "a file whose zones and services are empty opens" {
+  tab = open_tab("/")
+  tab.click("Sites")
+  tab.click("Open New site")
+  tab.click("Sites")
+  tab.click("Save to a file")
+  tab.add_file("new.json", "application/json", tab.downloads()[0].body)
+  tab.click("Open Corner Café")
+  tab.click("Sites")
+  tab.type(css("input[type=file]"), "new.json")
+  expect tab.value("Site name") == "New site"
 }

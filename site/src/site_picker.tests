@@ -1,5 +1,9 @@
 import json
 import test_tabs { css, open_tab }
+import ./rules/helpers { link }
+import ./rules/network { Network }
+import ./rules/plan { Plan }
+import ./rules/separations { Separation }
 
 with test_tabs
 
@@ -174,4 +178,51 @@ test "a file whose zones and services are empty opens" {
   tab.click("Sites")
   tab.type(css("input[type=file]"), "new.json")
   expect tab.value("Site name") == "New site"
+}
+
+// Every way to leave out one field, at any depth, or to make it null.
+fn without_each_field(whole: json.Node) -> List<json.Tree> fails json.Error {
+  var damaged = List<json.Tree>()
+  if whole.as_list() is some(items) and items.first() is some(first) {
+    damaged = without_each_field(first).map(item => json.Tree.list([item]))
+  }
+
+  for field in whole.as_object() else return damaged {
+    var changed = whole.tree()
+    for replacement in without_each_field(field.value) + [json.Tree.null] {
+      _ = changed.put(field.name, replacement)
+      damaged.push(changed)
+    }
+
+    _ = changed.remove(field.name)
+    damaged.push(changed)
+  }
+
+  damaged
+}
+
+test "a site that lacks any field never opens, from a file or from the browser's storage" {
+  set_time_limit(120s)
+  wired = Network { services: [link(:guests, :printer)] }.with_device(:till, :office)
+  plan = Plan(wired, [Separation { from: :guests, to: :till }])
+  whole = json.encode(Site { name: "Inn", plan })
+  damaged = without_each_field(json.parse(whole).root()).map(tree => tree.json())
+  expect damaged.size == 2 * 14
+
+  source = each("file", "open site", "set aside")
+  tab = open_tab("/")
+  tab.click("Sites")
+  for i, text in damaged + [whole] {
+    if source == "file" {
+      tab.add_file("{i}.json", "application/json", text)
+      tab.type(css("input[type=file]"), "{i}.json")
+    } else if source == "open site" {
+      tab.store(:local, "site", text)
+    } else {
+      tab.store(:local, "site", whole[..whole.size - 1] + `,"set_aside":[` + text + "]}")
+    }
+
+    expect (tab.value("Site name"), text)
+      == (if text == whole { "Inn" } else { "Harbor View Hotel" }, text)
+  }
 }

@@ -6,7 +6,7 @@ import widgets/toasts
 import ./bench { Sheet }
 import ./news { side_effects }
 import ./rules/changes { Change }
-import ./rules/desk { Desk }
+import ./rules/desk { Desk, read_desk }
 import ./rules/samples
 import ./rules/separations { Separation }
 import ./rules/sites { Site }
@@ -19,7 +19,12 @@ var renaming: Renaming? = none
 var history = undo.History<Desk>.new(max_steps: 200)
 
 // Once another tab has saved, undoing a step from this one would erase its work.
-live store = storage.slot("site", Desk(samples.hotel), on.outside_change: @history.clear())
+live store = storage.slot(
+  "site",
+  Desk(samples.hotel),
+  from_text: read_desk,
+  on.outside_change: @history.clear(),
+)
 
 pub live current = @store.value.current()
 pub live set_aside = @store.value.set_aside

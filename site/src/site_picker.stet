@@ -9,7 +9,7 @@ import ./job
 import ./manual
 import ./rules/devices { Device }
 import ./rules/samples
-import ./rules/sites { Site }
+import ./rules/sites { Site, read_site }
 
 pub view SitePicker(on.close) {
   var is_file_unreadable = false
@@ -23,9 +23,7 @@ pub view SitePicker(on.close) {
     restart if running
 
     text = await Files.read_text(file)
-
-    // A lenient reader would skip a misspelled field, and open the site without its zones.
-    saved = json.decode_strict<Site>(text else "") catch _ {
+    saved = read_site(text else "") else {
       @is_file_unreadable = true
       return
     }

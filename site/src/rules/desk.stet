@@ -2,13 +2,23 @@
 import json { Json }
 import ./plan { Plan }
 import ./samples
-import ./sites { Site }
+import ./sites { Site, has_whole_network }
 
 // The open site's fields are at the top, so that a save which is just a Site reads as a Desk.
 pub data Desk { name: Text, plan: Plan, set_aside: List<Site> = [] }
 pub Desk is Json
 
 pub fn Desk.new(first: Site) -> Desk { Desk { name: first.name, plan: first.plan } }
+
+pub fn read_desk(text: Str) -> Desk? {
+  written = json.parse(text) catch _ { return none }
+  if not has_whole_network(written.root()) { return none }
+  if written.at("set_aside").as_list() is some(kept) and not kept.all(has_whole_network) {
+    return none
+  }
+
+  json.try_decode<Desk>(text)
+}
 
 pub fn Desk.current(self) -> Site { Site { name: @name, plan: @plan } }
 

@@ -1,5 +1,6 @@
+import ./desk { Desk, read_desk }
 import ./devices { Device, Zone }
-import ./helpers { link }
+import ./helpers { Builder, link }
 import ./network { Network, Service, tcp, udp }
 import ./samples
 import ./separations { Separation }
@@ -9,7 +10,7 @@ import ./separations { Separation }
 const every_name_file: Str = embed "old_saves/every_name.json"
 
 test "an old file that names every device, zone and protocol loads as the site that it was" {
-  loaded = json.decode<Site>(every_name_file)
+  loaded = read_site(every_name_file) else panic("it was refused")
   expect loaded.name == `L'Étoile "Annex" ☆`
   places: List<(Zone, List<Device>)> = [
     (:guest, [:guests, :screens]),
@@ -65,12 +66,13 @@ test "a file with a mistake in it is refused, and not loaded in part" {
     (separation, separation + separation),
     (`"services": [`, `"services": [` + service + service),
   ] {
-    expect json.try_decode<Site>(every_name_file.replace(right, wrong)) is none
+    text = every_name_file.replace(right, wrong)
+    expect read_site(text) is none and read_desk(text) is none
   }
 }
 
 test "every sample reads back as it was saved" {
-  for saved in samples.samples { expect json.try_decode<Site>(json.encode(saved)) == saved }
+  for saved in samples.samples { expect read_site(json.encode(saved)) == saved }
 }
 
 test "a file that's edited to break a separation loads with that separation waiting" {
@@ -80,7 +82,7 @@ test "a file that's edited to break a separation loads with that separation wait
     plan: Plan(Network { services: [link(:guests, :printer)] }, [apart]),
   })
 
-  loaded = json.decode<Site>(text.replace("printer", "till"))
+  loaded = read_site(text.replace("printer", "till")) else panic("it was refused")
   expect loaded.plan.waiting == [apart] and loaded.plan.in_force.is_empty()
 }
 
@@ -88,5 +90,13 @@ test "a site with an old and a new edition of one part still loads" {
   editions =
     [link(:guests, :printer), link(:guests, :screens)].map(it => Service { ..it, name: "Part" })
   saved = Site { name: "Inn", plan: Plan(Network { services: editions }, []) }
-  expect json.try_decode<Site>(json.encode(saved)) == saved
+  expect read_site(json.encode(saved)) == saved
+}
+
+test "whatever the page saves reads back, from a file or from the browser" (seed: Int, name: Text) {
+  var builder = Builder(seed)
+  saved = Site { name, plan: builder.plan() }
+  kept = Desk { ..Desk(saved), set_aside: [samples.blank, Site { name, plan: builder.plan() }] }
+  expect read_site(json.encode(saved)) == saved
+  expect read_desk(json.encode(kept)) == kept and read_desk(json.encode(saved)) == Desk(saved)
 }

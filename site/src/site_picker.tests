@@ -226,3 +226,28 @@ test "a site that lacks any field never opens, from a file or from the browser's
       == (if text == whole { "Inn" } else { "Harbor View Hotel" }, text)
   }
 }
+
+test "of two sites with one name, Discard drops only the one in its row" {
+  tab = open_tab("/")
+  for (change, next) in [
+    ("Remove Key cards", "Harbor View Hotel"),
+    ("Fit Shared files", "Corner Café"),
+  ] {
+    tab.click("Services")
+    tab.click(change)
+    tab.click("Sites")
+    tab.click("Open {next}")
+  }
+
+  tab.click("Sites")
+  rows = [11, 9].map(count => "Set aside, with 3 separations and {count} services")
+  expect tab.texts(css(".set-aside strong")) == ["Harbor View Hotel", "Harbor View Hotel"]
+  expect tab.texts(css(".set-aside small")) == rows
+  (discarded, kept) = each((1, 0), (0, 1))
+  tab.click(css(".set-aside:nth-child({discarded + 1}) button", text: "Discard"))
+  expect tab.texts(css(".set-aside small")) == [rows[kept]]
+  tab.reload()
+  tab.click("Sites")
+  expect tab.texts(css(".set-aside small")) == [rows[kept]]
+  expect tab.value("Site name") == "Corner Café"
+}

@@ -1,5 +1,7 @@
 // The sentences that more than one part of the page uses.
 import ./rules/changes { Change }
+import ./rules/devices { Device }
+import ./rules/effects { Cuts }
 import ./rules/network { Connection }
 import ./rules/plan { Plan }
 import ./rules/separations { Breach, Separation }
@@ -17,6 +19,8 @@ pub fn listed(words: [Text]) -> Text {
 }
 
 expect listed([]) == "" and listed(["a"]) == "a" and listed(["a", "b", "c"]) == "a, b and c"
+
+fn nouns(devices: [Device]) -> Text { listed(devices.map(device => "{device.noun}")) }
 
 pub fn port_of(connection: Connection) -> Text { "{connection.protocol.name}/{connection.port}" }
 
@@ -44,4 +48,21 @@ pub fn assurance(plan: Plan) -> Text {
 
 pub fn refusal(breach: Breach) -> Text {
   "Unavailable: {breach.separation.from.noun} could reach {breach.separation.to.noun}."
+}
+
+// The sentences that say what a move cuts. They read the same before it's made and just after.
+pub fn cut_warnings(cuts: Cuts) -> List<Text> {
+  var sentences = List<Text>()
+  for split in cuts.splits {
+    opening = if sentences.is_empty() { "This splits" } else { "It also splits" }
+    sentences.push("{opening} {split.moved.noun} from {nouns(split.left)}.")
+  }
+
+  if not cuts.splits.is_empty() { sentences.push("Only fitted services will pass between them.") }
+  if not cuts.stopped.is_empty() {
+    names = listed(cuts.stopped.map(service => "“{service.name}”"))
+    sentences.push("{names} {if cuts.stopped.size == 1 { "isn't" } else { "aren't" }} fitted, and will stop working.")
+  }
+
+  sentences
 }

@@ -4,9 +4,10 @@ import ../job
 import ../manual
 import ../rules/catalog { alternative_to }
 import ../rules/changes { Change }
+import ../rules/effects { cuts_of }
 import ../rules/network { Service }
 import ../rules/remedies { Draft, Remedy }
-import ../wording { assurance, capitalized, change_order, listed }
+import ../wording { assurance, capitalized, change_order, cut_warnings, listed }
 
 // `preview` is set to the remedy that has the pointer or the focus.
 pub view Remedies(draft: Draft, edit preview: Remedy) {
@@ -52,6 +53,7 @@ view RemedyButton(draft: Draft, remedy: Remedy, outcome: Str, edit preview: Reme
   live goes_further =
     draft.partial_cuts().any(cut => cut.size < remedy.size and cut.all(step => remedy.has(step)))
   live others: List<Text> = if @goes_further { ["another route that isn't drawn"] } else { [] }
+  live warnings = cut_warnings(cuts_of(job.plan.network, draft.changes_for(remedy)))
 
   <Choice
     icon={
@@ -63,6 +65,7 @@ view RemedyButton(draft: Draft, remedy: Remedy, outcome: Str, edit preview: Reme
     }
     title={order_for(remedy)}
     detail="Cuts {listed(@hops + @others)}, then {outcome}."
+    warning={@warnings.join(" ")}
     on.pointerenter={@preview = remedy}
     on.focus={@preview = remedy}
     on.pointerleave={@preview = []}
@@ -75,15 +78,19 @@ view RemedyButton(draft: Draft, remedy: Remedy, outcome: Str, edit preview: Reme
 }
 
 // The second half of a double click is ignored, since another choice may be under it by then.
-view Choice(icon: icons.Drawing, title: Str, detail: Str, on.choose, ...button) {
+view Choice(icon: icons.Drawing, title: Str, detail: Str, warning: Str = "", on.choose, ...button) {
   <button
     class="plain choice"
     aria-label={title}
+    aria-description={warning}
     on.click={if event.click_count < 2 { on.choose() }}
     ...
   >
     <Icon name={icon}/>
-    <span><strong>{title}</strong><small>{detail}</small></span>
+    <span>
+      <strong>{title}</strong><small>{detail}</small>
+      if not warning.is_empty() { <small class="cuts">{warning}</small> }
+    </span>
   </button>
 }
 

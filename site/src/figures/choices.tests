@@ -113,3 +113,48 @@ test "two services with one name each have their own remedy" {
   tab.click("Services")
   expect tab.texts(css(".fitted .opening")) == ["Guests → Printer, tcp/443"]
 }
+
+const only_fitted = "Only fitted services will pass between them."
+
+test "a remedy that moves a device says what it cuts, and one that moves none doesn't" {
+  tab = open_tab("/")
+  tab.click("Services")
+  tab.click("Why not? Guest printing")
+  printer = "This splits the printer from the file server, the office PC and the front desk. {only_fitted} “Scan to the office” isn't fitted, and will stop working."
+  desk =
+    "This splits the front desk from the printer, the file server and the office PC. {only_fitted}"
+  expect tab.texts(css(".cuts"))
+    == [printer, "{desk} “Shared files” isn't fitted, and will stop working."]
+  expect tab.has_text("Give the printer its own zone", printer)
+  expect tab.has_text("Give the front desk its own zone", desk)
+  expect tab.attribute("Give the printer its own zone", "aria-description") == printer
+  tab.click("Fit Shared files")
+  expect tab.texts(css(".cuts")) == [printer, desk]
+}
+
+test "a refused move's remedies count that move too, and start from the zones as they are today" {
+  tab = open_tab("/")
+  tab.click("Zones")
+  tab.click("Zone for guests")
+  tab.click(role(:option, "Office zone Unavailable: see why"))
+  guests = "This splits guests from the TV screens."
+  expect tab.texts(css(".choice strong"))
+    == ["Give the front desk its own zone", "Give up “Charge from the front desk”"]
+  expect tab.texts(css(".cuts")) == [
+    "{guests} It also splits the front desk from the printer, the file server and the office PC. {only_fitted} “Casting to the TV” and “Shared files” aren't fitted, and will stop working.",
+    "{guests} {only_fitted} “Casting to the TV” isn't fitted, and will stop working.",
+  ]
+}
+
+test "a step that cuts one route says what else it cuts" {
+  tab = open_tab("/")
+  tab.click("Sites")
+  tab.click("Open Old Mill Hostel, as inherited")
+  tab.click("Resolve: Guests must never reach the payment terminals")
+  step = "Give the TV screens their own zone"
+  expect tab.has_text(step, "then shows the next route.")
+  expect tab.has_text(
+    step,
+    "This splits the TV screens from guests. {only_fitted} “Casting to the TV” isn't fitted, and will stop working.",
+  )
+}

@@ -4,9 +4,10 @@ import storage
 import extra/undo
 import widgets/toasts
 import ./bench { Sheet }
-import ./news { side_effects }
+import ./news { side_effects, warnings }
 import ./rules/changes { Change }
 import ./rules/desk { Desk, read_desk }
+import ./rules/network { Network }
 import ./rules/samples
 import ./rules/separations { Separation }
 import ./rules/sites { Site }
@@ -15,7 +16,11 @@ import ./rules/survey { ruled_out }
 // The name's field while she's typing in it, and the name that the site had before.
 data Renaming { typed: Text, earlier: Text }
 
+// What the last change did inside the zones, and the network that it left.
+data Warning { text: Text, about: Network }
+
 var renaming: Renaming? = none
+var warning: Warning? = none
 var history = undo.History<Desk>.new(max_steps: 200)
 
 // Once another tab has saved, undoing a step from this one would erase its work.
@@ -43,6 +48,21 @@ task report_unreadable_save {
     kind: :error,
     duration: 0s,
   )
+}
+
+// A warning can be long, so it stays until she has read it. Its toast goes if this task is stopped.
+task show_warning {
+  restart on @warning
+
+  text = copy (@warning else return).text
+  _ = await toasts.show_with_button(text, "Got it", kind: :warning, duration: 0s)
+}
+
+// After an Undo or any other change, the bench might no longer agree with it.
+task forget_warning {
+  run while @warning is some(given) and given.about != @plan.network
+
+  @warning = none
 }
 
 // Saves a change, as one step to undo.
@@ -78,8 +98,10 @@ pub fn apply(changes: [Change]) -> Bool {
   var next = copy @plan
   if not next.apply(changes) { return false }
   effects = side_effects(@plan, next)
+  cautions = warnings(@plan.network, changes)
   revise(it => it.plan = next)
   if not effects.is_empty() { toasts.show(effects.join(" "), duration: 7s) }
+  if not cautions.is_empty() { @warning = Warning { text: cautions.join(" "), about: next.network } }
   true
 }
 

@@ -1,9 +1,11 @@
 // Tells the installer about the effects of a change that she might not have expected.
+import ./rules/changes { Change }
+import ./rules/effects { cuts_of }
 import ./rules/lists { distinct }
-import ./rules/network { Service }
+import ./rules/network { Network, Service }
 import ./rules/plan { Plan }
 import ./rules/survey { ruled_out, services_needing }
-import ./wording { listed, separation_title }
+import ./wording { cut_warnings, listed, separation_title }
 
 pub fn side_effects(before: Plan, after: Plan) -> List<Text> {
   enforced = after.in_force.filter(separation => before.waiting.has(separation))
@@ -14,6 +16,10 @@ pub fn side_effects(before: Plan, after: Plan) -> List<Text> {
     sentence("Now unavailable:", names_except(is_out, was_out + before.network.services)),
     sentence("Now available:", names_except(was_out, is_out + after.network.services)),
   ].filter_map(line => line)
+}
+
+pub fn warnings(before: Network, changes: [Change]) -> List<Text> {
+  cut_warnings(cuts_of(before, changes))
 }
 
 fn sentence(opening: Str, names: [Text]) -> Text? {

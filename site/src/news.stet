@@ -1,11 +1,11 @@
 // Tells the installer about the effects of a change that she might not have expected.
 import ./rules/changes { Change }
-import ./rules/effects { cuts_of }
+import ./rules/effects { Leftover, cuts_of, leftovers_of }
 import ./rules/lists { distinct }
 import ./rules/network { Network, Service }
 import ./rules/plan { Plan }
 import ./rules/survey { ruled_out, services_needing }
-import ./wording { cut_warnings, listed, separation_title }
+import ./wording { capitalized, cut_warnings, listed, nouns, separation_title }
 
 pub fn side_effects(before: Plan, after: Plan) -> List<Text> {
   enforced = after.in_force.filter(separation => before.waiting.has(separation))
@@ -19,7 +19,15 @@ pub fn side_effects(before: Plan, after: Plan) -> List<Text> {
 }
 
 pub fn warnings(before: Network, changes: [Change]) -> List<Text> {
-  cut_warnings(cuts_of(before, changes))
+  cut_warnings(cuts_of(before, changes)) + leftover_warnings(leftovers_of(before, changes))
+}
+
+// A sentence for each device that can still be reached.
+fn leftover_warnings(leftovers: [Leftover]) -> List<Text> {
+  distinct(leftovers.map(open => (open.to, open.zone))).map(((to, zone)) => {
+    sources = distinct(leftovers.filter(open => open.to == to).map(open => open.from))
+    "{capitalized(nouns(sources))} can still reach {to.noun} inside the {zone.label}."
+  })
 }
 
 fn sentence(opening: Str, names: [Text]) -> Text? {

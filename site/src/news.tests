@@ -57,3 +57,40 @@ test "a warning stays until she dismisses it or the network changes, here or in 
     "This splits the cameras from the video recorder. Only fitted services will pass between them.",
   ]
 }
+
+test "a removal says what a zone leaves open, and the bench allows that" {
+  tab = open_tab("/")
+  tab.click("Services")
+  tab.click("Remove Office printing")
+  expect shown_warnings(tab)
+    == ["The office PC and the front desk can still reach the printer inside the Office zone."]
+  tab.click("Remove Key cards")
+  expect shown_warnings(tab).is_empty()
+  tab.click("Sheet and bench")
+  tab.type("From", "Office PC")
+  expect (tab.value("To"), tab.value("Port")) == ("printer", "631")
+  expect tab.texts(css(".stamp")) == ["Allowed"]
+}
+
+test "it names only what's inside a zone, even if another service needs that too" {
+  tab = open_tab("/")
+  tab.click("Services")
+  for button in ["Fit Shared files", "Fit Nightly backup", "Remove Nightly backup"] {
+    tab.click(button)
+  }
+
+  expect shown_warnings(tab)
+    == ["The office PC can still reach the file server inside the Office zone."]
+  expect tab.is_visible("Shared rules stay for Shared files.")
+}
+
+test "a remedy that gives up a service says what's left open once its move is made" {
+  tab = open_tab("/")
+  tab.type("Starting from", "Front desk")
+  tab.type("Never reach", "Printer")
+  tab.click("Declare")
+  tab.click("Give the front desk its own zone and give up “Office printing”")
+  expect shown_warnings(tab) == [
+    "This splits the front desk from the printer, the file server and the office PC. Only fitted services will pass between them. “Shared files” isn't fitted, and will stop working. The office PC can still reach the printer inside the Office zone.",
+  ]
+}

@@ -20,7 +20,7 @@ pub fn listed(words: [Text]) -> Text {
 
 expect listed([]) == "" and listed(["a"]) == "a" and listed(["a", "b", "c"]) == "a, b and c"
 
-fn nouns(devices: [Device]) -> Text { listed(devices.map(device => "{device.noun}")) }
+pub fn nouns(devices: [Device]) -> Text { listed(devices.map(device => "{device.noun}")) }
 
 pub fn port_of(connection: Connection) -> Text { "{connection.protocol.name}/{connection.port}" }
 

@@ -1,7 +1,7 @@
 // What a change does to the traffic inside zones, which no fitted service speaks for.
 import ./catalog
 import ./changes { Change, after_changes }
-import ./devices { Device }
+import ./devices { Device, Zone }
 import ./network { Network, Service }
 import ./sheet { is_chosen }
 
@@ -47,4 +47,16 @@ fn works(network: Network, service: Service) -> Bool {
     need => network.share_zone(need.from, need.to)
       or network.services.any(fitted => fitted.needs.any(opened => opened.covers(need)))
   )
+}
+
+// Two devices that a removed service joined, and the zone that still lets them talk.
+pub data Leftover { from: Device, to: Device, zone: Zone }
+
+pub fn leftovers_of(before: Network, changes: [Change]) -> List<Leftover> {
+  after = after_changes(before, changes)
+  removed = before.services.filter(service => not after.services.has(service))
+  removed
+    .flat_map(service => service.needs)
+    .filter(need => need.from != need.to and after.share_zone(need.from, need.to))
+    .map(need => Leftover { from: need.from, to: need.to, zone: after.zone_of(need.to) })
 }

@@ -2,7 +2,7 @@ import ./devices { Zone }
 import ./helpers { Builder }
 import ./network { Connection, tcp }
 import ./plan { Plan }
-import ./sheet { Rule, permits, write_sheet }
+import ./sheet { Rule, first_match, permits, write_sheet }
 
 // No service uses this port, so only a shared zone lets it through.
 fn probe(from: Device, to: Device) -> Connection { tcp(from, to, 7) }
@@ -46,4 +46,26 @@ test "what moves are said to cut is what the bench stops allowing" (
   }
 
   expect cuts_of(before, steps) == expected
+}
+
+test "what a removal is said to leave open is what the bench then allows by a zone's rule" (
+  seed: Int,
+  picks: List<u8>,
+  isolated: Device,
+) {
+  before = network_with_parts(seed, picks)
+  for lost in before.services {
+    steps = [Change.give_up(lost), Change.move(isolated, :own)]
+    later = sheet_of(after_changes(before, steps))
+    var expected = List<Leftover>()
+    for need in lost.needs {
+      if first_match(later, probe(need.from, need.to)) is some(at)
+          and later[at] is :allow_within(zone, _) {
+        expect permits(later, need)
+        expected.push(Leftover { from: need.from, to: need.to, zone })
+      }
+    }
+
+    expect leftovers_of(before, steps) == expected
+  }
 }

@@ -5,13 +5,15 @@ import ./rules/lists { distinct }
 import ./rules/network { Network, Service }
 import ./rules/plan { Plan }
 import ./rules/survey { ruled_out, services_needing }
-import ./wording { capitalized, cut_warnings, listed, nouns, separation_title }
+import ./wording { capitalized, caveat, cut_warnings, listed, nouns, separation_title }
 
 pub fn side_effects(before: Plan, after: Plan) -> List<Text> {
   enforced = after.in_force.filter(separation => before.waiting.has(separation))
   (was_out, is_out) = (ruled_out(before).keys(), ruled_out(after).keys())
+  caveats = enforced.filter_map(separation => caveat(after, separation))
   [
     sentence("Now in force:", enforced.map(separation_title)),
+    if caveats.is_empty() { none } else { caveats.join(" ") },
     sentence("Shared rules stay for", sharing_removed_rules(before, after)),
     sentence("Now unavailable:", names_except(is_out, was_out + before.network.services)),
     sentence("Now available:", names_except(was_out, is_out + after.network.services)),

@@ -6,7 +6,7 @@ import ./rules/plan { Plan }
 import ./rules/separations { Separation }
 import ./rules/sheet { Rule, write_sheet }
 import ./rules/survey { devices_in, services_needing }
-import ./wording { listed, port_of, separation_title }
+import ./wording { caveat, listed, port_of, separation_title }
 
 pub data Line {
   number: Int,
@@ -91,7 +91,10 @@ fn token(label: Str) -> Text { label.lower_ascii().replace(" ", "-") }
 
 fn note_on(rule: Rule, plan: Plan) -> Text {
   match rule {
-    :keep_apart(apart) => "{separation_title(apart)}."
+    :keep_apart(apart) => {
+      title = "{separation_title(apart)}."
+      if caveat(plan, apart) is some(sentence) { "{title} {sentence}" } else { title }
+    }
     :allow(need) => {
       names = services_needing(plan, need).map(service => "“{service.name}”")
       "For {listed(names)}."

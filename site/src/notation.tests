@@ -1,7 +1,7 @@
 import unicode
 import ./bench { Sheet }
 import ./sheet_reader { Reader, word_for }
-import ./rules/helpers { Builder, Pick, device, network_of, ports }
+import ./rules/helpers { Builder, Pick, device, model_hops, network_of, ports }
 import ./rules/catalog
 import ./rules/lists { distinct }
 import ./rules/network { PortNumber, Protocol, Service, tcp, udp }
@@ -151,5 +151,33 @@ test "whatever is in a name, each line of the sheet is one line to any program" 
     shown = if is_unsafe { "a b" } else { name }
     lines = sheet_text(name, plan).lines()
     expect lines.size == 8 and lines[0].ends_with(shown) and lines[6].ends_with("“{shown}”.")
+  }
+}
+
+test "a separation's note names just the parties that have a route in the internet's place" (
+  seed: Int,
+) {
+  var builder = Builder(seed)
+  var plan = builder.plan()
+  for end in builder.cast[..4].filter(member => member != :internet) {
+    plan.declare(Separation { from: :internet, to: end })
+    plan.declare(Separation { from: end, to: :internet })
+  }
+
+  lines = lines_of(plan)
+  for i, apart in plan.in_force {
+    var through = List<Text>()
+    for party in Device.all.filter(member => member.is_outside) {
+      from = if apart.from == :internet { party } else { apart.from }
+      to = if apart.to == :internet { party } else { apart.to }
+      if from != to and model_hops(plan.network, from, to) is not none { through.push(party.noun) }
+    }
+
+    sentence = " But {apart.from.noun} can still reach {apart.to.noun}.".replace(
+      "the internet",
+      listed(through),
+    )
+    expect lines[i].note
+      == "{separation_title(apart)}.{if through.is_empty() { "" } else { sentence }}"
   }
 }

@@ -5,11 +5,23 @@ import ./rules/effects { Cuts }
 import ./rules/network { Connection }
 import ./rules/plan { Plan }
 import ./rules/separations { Breach, Separation }
+import ./rules/survey { parties_getting_through }
 
 pub fn capitalized(sentence: Str) -> Text { sentence[..1].upper_ascii() + sentence[1..] }
 
 pub fn separation_title(separation: Separation) -> Text {
   "{capitalized(separation.from.noun)} must never reach {separation.to.noun}"
+}
+
+// Whom "the internet" leaves out. This has to go wherever a separation is shown as in force.
+pub fn caveat(plan: Plan, apart: Separation) -> Text? {
+  parties = parties_getting_through(plan, apart)
+  if parties.is_empty() { return none }
+  if apart.from == :internet {
+    "But {nouns(parties)} can still reach {apart.to.noun}."
+  } else {
+    "But {apart.from.noun} can still reach {nouns(parties)}."
+  }
 }
 
 // Joins words as a sentence would: "a, b and c".

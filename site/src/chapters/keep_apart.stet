@@ -4,7 +4,7 @@ import ../job
 import ../manual
 import ../rules/devices { Device }
 import ../rules/separations { Separation }
-import ../wording { separation_title }
+import ../wording { caveat, separation_title }
 import ./controls { DeviceField }
 
 pub view SeparationsChapter() {
@@ -35,6 +35,9 @@ view SeparationRow(separation: Separation) {
       <small>
         if @is_waiting { "Waiting, and not yet in force" } else { "In force" }
       </small>
+      if not @is_waiting and caveat(job.plan, separation) is some(sentence) {
+        <small class="caveat">{sentence}</small>
+      }
     </div>
     if @is_waiting {
       <button

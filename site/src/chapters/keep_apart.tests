@@ -1,4 +1,4 @@
-import test_tabs { css, open_tab }
+import test_tabs { BrowserTab, css, open_tab }
 
 with test_tabs
 
@@ -42,4 +42,61 @@ test "a double click withdraws one separation, and not the one that takes its pl
   _ = tab.bounding_box(first)
   tab.double_click(first)
   expect tab.count(css(".separation")) == 2
+}
+
+fn expect_in_force_with(tab: BrowserTab, title: Str, sentence: Str) {
+  tab.click("Separations")
+  expect tab.texts(css(".separation:has(.caveat) :is(strong, small)"))
+    == [title, "In force", sentence]
+  tab.click("Sheet and bench")
+  expect tab.texts(css(".note")).has("{title}. {sentence}")
+  tab.click("Download")
+  expect tab.downloads().last() is some(file) and file.text().contains("# {title}. {sentence}\n")
+}
+
+test "a separation from the internet names each party that still gets through" {
+  title = "The internet must never reach the cameras"
+  tab = open_tab("/")
+  expect tab.count(css(".caveat")) == 0
+  tab.click("Sheet and bench")
+  expect tab.texts(css(".note")).has("{title}.")
+  tab.click("Sites")
+  tab.click("Open Old Mill Hostel, as inherited")
+  expect_in_force_with(tab, title, "But the camera vendor can still reach the cameras.")
+  tab.click("Services")
+  tab.click("Fit Video of forced doors")
+  expect_in_force_with(
+    tab,
+    title,
+    "But the heating engineer and the camera vendor can still reach the cameras.",
+  )
+}
+
+test "so does one to the internet, and the bench still allows that party" {
+  tab = open_tab("/")
+  tab.type("Starting from", "Payment terminals")
+  tab.type("Never reach", "Internet")
+  tab.click("Declare")
+  expect_in_force_with(
+    tab,
+    "The payment terminals must never reach the internet",
+    "But the payment terminals can still reach the card processor.",
+  )
+  tab.type("From", "Payment terminals")
+  tab.type("To", "Card processor")
+  tab.type("Port", "443")
+  expect tab.texts(css(".stamp")) == ["Allowed"]
+}
+
+test "one that waits names nobody, until the notice that it's in force" {
+  tab = open_tab("/")
+  tab.type("Starting from", "Printer")
+  tab.type("Never reach", "Internet")
+  tab.click("Declare")
+  expect tab.count(css(".waiting")) == 1 and tab.count(css(".caveat")) == 0
+  tab.click("Give up “Office internet”")
+  expect tab.has_text(
+    css("[data-kind=info]"),
+    "Now in force: The printer must never reach the internet. But the printer can still reach the card processor and the booking system.",
+  )
 }

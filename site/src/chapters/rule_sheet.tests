@@ -116,3 +116,10 @@ test "on paper the sheet is whole, with nothing cut off and no controls" {
     expect box.y + box.height >= last_row.y + last_row.height
   }
 }
+
+test "on paper, a separation names the party that still gets through" {
+  tab = open_sheet_of(samples.hostel.plan)
+  tab.set_printing(true)
+  expect tab.texts(css(".note"))[0]
+    == "The internet must never reach the cameras. But the camera vendor can still reach the cameras."
+}

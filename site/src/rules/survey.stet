@@ -4,7 +4,7 @@ import ./devices { Device }
 import ./network { Connection, Service }
 import ./plan { Plan }
 import ./routes { find_route }
-import ./separations { Breach }
+import ./separations { Breach, Separation }
 
 // Whether a service or a separation names this device.
 pub fn is_in_use(plan: Plan, device: Device) -> Bool {
@@ -40,4 +40,16 @@ pub fn ruled_out(plan: Plan) -> Map<Service, Breach> {
 
 pub fn services_needing(plan: Plan, need: Connection) -> List<Service> {
   plan.network.services.filter(service => service.needs.has(need))
+}
+
+// The other named parties that would have a route if they stood in the internet's place.
+pub fn parties_getting_through(plan: Plan, apart: Separation) -> List<Device> {
+  others = Device.all.filter(party => party.is_outside and party != apart.from and party != apart.to)
+  if apart.from == :internet {
+    others.filter(party => find_route(plan.network, party, apart.to) is not none)
+  } else if apart.to == :internet {
+    others.filter(party => find_route(plan.network, apart.from, party) is not none)
+  } else {
+    []
+  }
 }

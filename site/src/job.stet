@@ -7,6 +7,7 @@ import ./bench { Sheet }
 import ./news { side_effects, warnings }
 import ./rules/changes { Change }
 import ./rules/desk { Desk, read_desk }
+import ./rules/lists { distinct }
 import ./rules/network { Network }
 import ./rules/samples
 import ./rules/separations { Separation }
@@ -48,6 +49,15 @@ task report_unreadable_save {
     kind: :error,
     duration: 0s,
   )
+}
+
+// The slot copies a text that it can't read to "site.unread" before it saves over it, and a second
+// one to "site.unread.2". Until then, or if there's no room, that text is still under "site".
+pub fn unreadable_saves() -> List<Text> {
+  keys = Storage.keys(:local).filter(key => key.starts_with("site.unread"))
+  var texts = keys.filter_map(key => Storage.get(:local, key))
+  if Storage.get(:local, "site") is some(text) and read_desk(text) is none { texts.push(text) }
+  distinct(texts)
 }
 
 // A warning can be long, so it stays until she has read it. Its toast goes if this task is stopped.

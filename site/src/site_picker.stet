@@ -2,6 +2,7 @@
 import browser
 import icons { Icon }
 import json
+import storage
 import uploads
 import widgets/dialog
 import ./drawing/illustration { Thumbnail }
@@ -10,6 +11,7 @@ import ./manual
 import ./rules/devices { Device }
 import ./rules/samples
 import ./rules/sites { Site, read_site }
+import ./wording { capitalized }
 
 pub view SitePicker(on.close) {
   var is_file_unreadable = false
@@ -37,6 +39,7 @@ pub view SitePicker(on.close) {
       <p class="lead">
         "Any work on {job.current.name} is set aside here, in this browser. To keep it for good, save it to a file."
       </p>
+      <UnreadableSaves/>
       <ul class="entries" aria-label="Sites set aside">
         for kept in job.set_aside key json.encode(kept) {
           <SetAsideRow kept={kept} on.open={open(kept)}/>
@@ -76,6 +79,29 @@ pub view SitePicker(on.close) {
       </div>
     </div>
   </dialog.Dialog>
+}
+
+view UnreadableSaves() {
+  var texts = job.unreadable_saves()
+  live other_tabs = storage.watch("site", on.outside_change: @texts = job.unreadable_saves())
+
+  <ul class="entries" aria-label="Unreadable saves">
+    for i, text in @texts key i {
+      name = if i == 0 { "unreadable save" } else { "unreadable save {i + 1}" }
+      <li class="unreadable">
+        <div>
+          <strong>{capitalized(name)}</strong><small>"Its text may still hold your sites."</small>
+        </div>
+        <button
+          class="small"
+          aria-label="Download {name}"
+          on.click={Files.download(File([text], "{name}.txt"))}
+        >
+          <Icon name={icons.download}/>"Download"
+        </button>
+      </li>
+    }
+  </ul>
 }
 
 view SetAsideRow(kept: Site, on.open) {

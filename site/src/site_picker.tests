@@ -1,5 +1,5 @@
 import json
-import test_tabs { css, open_tab }
+import test_tabs { BrowserTab, css, open_tab }
 import ./rules/helpers { link }
 import ./rules/network { Network }
 import ./rules/plan { Plan }
@@ -250,4 +250,60 @@ test "of two sites with one name, Discard drops only the one in its row" {
   tab.click("Sites")
   expect tab.texts(css(".set-aside small")) == [rows[kept]]
   expect tab.value("Site name") == "Corner Café"
+}
+
+// Downloads each unreadable save that "Sites" offers.
+fn rescued(tab: BrowserTab) -> List<Text> {
+  earlier = tab.downloads().size
+  tab.click("Sites")
+  for row in 1..=tab.count(css(".unreadable")) {
+    tab.click(css(".unreadable:nth-child({row}) button"))
+  }
+
+  tab.click("Close")
+  tab.downloads()[earlier..].map(file => file.text())
+}
+
+test "an unreadable save can be downloaded unchanged, also after a change and a reload" {
+  set_time_limit(120s)
+  text = each("nonsense", "", " Café ☆\r\n\{\n", old_hostel.replace("zones", "zone"))
+  tab = open_tab("/")
+  tab.store(:local, "site", text, is_heard: false)
+  tab.reload()
+  expect rescued(tab) == [text]
+  tab.click("Services")
+  tab.click("Fit Shared files")
+  expect rescued(tab) == [text]
+  tab.reload()
+  expect rescued(tab) == [text]
+}
+
+test "it's still offered when there was no room to save over it" {
+  tab = open_tab("/")
+  tab.store(:local, "site", "nonsense")
+  tab.set_storage_full(true)
+  tab.click("Declare")
+  expect rescued(tab) == ["nonsense"]
+}
+
+test "a second unreadable save doesn't hide the first" {
+  tab = open_tab("/")
+  tab.store(:local, "site", "first")
+  tab.click("Declare")
+  tab.click("Sites")
+  tab.store(:local, "site", "second")
+  expect tab.texts(css(".unreadable strong")) == ["Unreadable save", "Unreadable save 2"]
+  tab.reload()
+  tab.click("Declare")
+  expect rescued(tab) == ["first", "second"]
+}
+
+test "a browser with a sound save, or none, has no such offer" {
+  tab = open_tab("/")
+  expect rescued(tab).is_empty()
+  tab.store(:local, "site", old_hostel)
+  expect rescued(tab).is_empty()
+  tab.click("Declare")
+  tab.reload()
+  expect rescued(tab).is_empty()
 }

@@ -104,11 +104,11 @@ pub fn declare(separation: Separation) { revise(it => it.plan.declare(separation
 pub fn withdraw(separation: Separation) { revise(it => it.plan.withdraw(separation)) }
 
 // Returns false, having changed nothing, if the changes would open a forbidden route.
-pub fn apply(changes: [Change]) -> Bool {
+pub fn apply(changes: [Change], are_cuts_shown: Bool = false) -> Bool {
   var next = copy @plan
   if not next.apply(changes) { return false }
   effects = side_effects(@plan, next)
-  cautions = warnings(@plan.network, changes)
+  cautions = warnings(@plan.network, changes, are_cuts_shown)
   revise(it => it.plan = next)
   if not effects.is_empty() { toasts.show(effects.join(" "), duration: 7s) }
   if not cautions.is_empty() { @warning = Warning { text: cautions.join(" "), about: next.network } }

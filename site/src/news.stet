@@ -20,8 +20,10 @@ pub fn side_effects(before: Plan, after: Plan) -> List<Text> {
   ].filter_map(line => line)
 }
 
-pub fn warnings(before: Network, changes: [Change]) -> List<Text> {
-  cut_warnings(cuts_of(before, changes)) + leftover_warnings(leftovers_of(before, changes))
+// A remedy has already shown what it cuts, which for several moves is too long for a notice.
+pub fn warnings(before: Network, changes: [Change], are_cuts_shown: Bool) -> List<Text> {
+  cuts: List<Text> = if are_cuts_shown { [] } else { cut_warnings(cuts_of(before, changes)) }
+  cuts + leftover_warnings(leftovers_of(before, changes))
 }
 
 // A sentence for each device that can still be reached.

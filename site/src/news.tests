@@ -84,13 +84,12 @@ test "it names only what's inside a zone, even if another service needs that too
   expect tab.is_visible("Shared rules stay for Shared files.")
 }
 
-test "a remedy that gives up a service says what's left open once its move is made" {
+test "a remedy says what its removal leaves open after its move, and doesn't repeat its cuts" {
   tab = open_tab("/")
   tab.type("Starting from", "Front desk")
   tab.type("Never reach", "Printer")
   tab.click("Declare")
   tab.click("Give the front desk its own zone and give up “Office printing”")
-  expect shown_warnings(tab) == [
-    "This splits the front desk from the printer, the file server and the office PC. Only fitted services will pass between them. “Shared files” isn't fitted, and will stop working. The office PC can still reach the printer inside the Office zone.",
-  ]
+  expect shown_warnings(tab)
+    == ["The office PC can still reach the printer inside the Office zone."]
 }

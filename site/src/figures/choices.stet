@@ -72,7 +72,9 @@ view RemedyButton(draft: Draft, remedy: Remedy, outcome: Str, edit preview: Reme
     on.blur={@preview = []}
     on.choose={
       @preview = []
-      if not job.apply(draft.changes_for(remedy)) { panic("an offered remedy is never refused") }
+      if not job.apply(draft.changes_for(remedy), are_cuts_shown: true) {
+        panic("an offered remedy is never refused")
+      }
     }
   />
 }

@@ -111,7 +111,10 @@ pub fn apply(changes: [Change], are_cuts_shown: Bool = false) -> Bool {
   cautions = warnings(@plan.network, changes, are_cuts_shown)
   revise(it => it.plan = next)
   if not effects.is_empty() { toasts.show(effects.join(" "), duration: 7s) }
-  if not cautions.is_empty() { @warning = Warning { text: cautions.join(" "), about: next.network } }
+  if not cautions.is_empty() {
+    @warning = Warning { text: cautions.join(" "), about: next.network }
+  }
+
   true
 }
 

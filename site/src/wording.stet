@@ -70,10 +70,15 @@ pub fn cut_warnings(cuts: Cuts) -> List<Text> {
     sentences.push("{opening} {split.moved.noun} from {nouns(split.left)}.")
   }
 
-  if not cuts.splits.is_empty() { sentences.push("Only fitted services will pass between them.") }
+  if not cuts.splits.is_empty() {
+    sentences.push("Only fitted services will pass between them.")
+  }
+
   if not cuts.stopped.is_empty() {
     names = listed(cuts.stopped.map(service => "“{service.name}”"))
-    sentences.push("{names} {if cuts.stopped.size == 1 { "isn't" } else { "aren't" }} fitted, and will stop working.")
+    sentences.push(
+      "{names} {if cuts.stopped.size == 1 { "isn't" } else { "aren't" }} fitted, and will stop working."
+    )
   }
 
   sentences

@@ -11,18 +11,80 @@ pub data Split { moved: Device, left: List<Device> }
 pub data Cuts { splits: List<Split>, stopped: List<Service> }
 
 pub fn cuts_of(before: Network, changes: [Change]) -> Cuts {
+  spec outcome = after_changes(before, changes)
+  spec has_move = any device: Device { is_moved(changes, device) }
+  claim every device: Device {
+    every other: Device {
+      names(result.splits, device, other)
+        == (is_moved(changes, device) and are_split(before, outcome, device, other))
+    }
+  }
+
+  claim every split in result.splits { not split.left.is_empty() }
+  claim every service: Service {
+    result.stopped.has(service) == (has_move and is_stopped(before, outcome, service))
+  }
+
+  moved = moved_by(changes)
+  if moved.is_empty() { return Cuts { splits: [], stopped: [] } }
+  prove is_moved(changes, moved[0])
   after = after_changes(before, changes)
-  moved = Device.all.filter(
-    device => changes.any(change => change is :move(named, _) and named == device)
-  )
-  splits = moved.map(device => Split { moved: device, left: left_behind(before, after, device) })
-  Cuts {
-    splits: splits.filter(split => not split.left.is_empty()),
-    stopped: if moved.is_empty() { [] } else { stopped_parts(before, after) },
+  Cuts { splits: splits_of(before, after, moved), stopped: stopped_parts(before, after) }
+}
+
+pub spec fn names(splits: [Split], moved: Device, other: Device) -> Bool {
+  any split in splits { split.moved == moved and split.left.has(other) }
+}
+
+spec fn is_moved(changes: [Change], device: Device) -> Bool {
+  any zone: Zone { changes.has(:move(device, zone)) }
+}
+
+spec fn are_split(before: Network, after: Network, a: Device, b: Device) -> Bool {
+  a != b and before.share_zone(a, b) and not after.share_zone(a, b)
+}
+
+// `is_chosen` is proved to be the bench's verdict.
+spec fn is_stopped(before: Network, after: Network, service: Service) -> Bool {
+  (any part in catalog.parts { part.service == service })
+    and not before.services.has(service)
+    and (every need in service.needs { is_chosen(before, need) })
+    and (any need in service.needs { not is_chosen(after, need) })
+}
+
+fn moved_by(changes: [Change]) -> List<Device> {
+  claim every device: Device { result.has(device) == is_moved(changes, device) }
+
+  Device.all.filter(device => Zone.all.any(zone => changes.has(:move(device, zone))))
+}
+
+fn splits_of(before: Network, after: Network, moved: [Device]) -> List<Split> {
+  claim names_just(result, before, after, moved)
+  claim every split in result { not split.left.is_empty() }
+
+  var splits = List<Split>()
+  for at, device in moved {
+    invariant names_just(splits, before, after, moved[..at])
+
+    left = left_behind(before, after, device)
+    if not left.is_empty() { splits.push(Split { moved: device, left }) }
+  }
+
+  splits
+}
+
+spec fn names_just(splits: [Split], before: Network, after: Network, moved: [Device]) -> Bool {
+  every device: Device {
+    every other: Device {
+      names(splits, device, other)
+        == (moved.has(device) and are_split(before, after, device, other))
+    }
   }
 }
 
 fn left_behind(before: Network, after: Network, moved: Device) -> List<Device> {
+  claim every other: Device { result.has(other) == are_split(before, after, moved, other) }
+
   Device.all.filter(
     other => other != moved
       and before.share_zone(moved, other)
@@ -31,6 +93,8 @@ fn left_behind(before: Network, after: Network, moved: Device) -> List<Device> {
 }
 
 fn stopped_parts(before: Network, after: Network) -> List<Service> {
+  claim every service: Service { result.has(service) == is_stopped(before, after, service) }
+
   catalog.parts
     .map(part => part.service)
     .filter(
@@ -53,10 +117,46 @@ fn works(network: Network, service: Service) -> Bool {
 pub data Leftover { from: Device, to: Device, zone: Zone }
 
 pub fn leftovers_of(before: Network, changes: [Change]) -> List<Leftover> {
+  claim every open: Leftover {
+    result.has(open) == is_left_open(before.services, after_changes(before, changes), open)
+  }
+
   after = after_changes(before, changes)
-  removed = before.services.filter(service => not after.services.has(service))
-  removed
-    .flat_map(service => service.needs)
-    .filter(need => need.from != need.to and after.share_zone(need.from, need.to))
-    .map(need => Leftover { from: need.from, to: need.to, zone: after.zone_of(need.to) })
+  var found = List<Leftover>()
+  for at, service in before.services {
+    invariant every open: Leftover {
+      found.has(open) == is_left_open(before.services[..at], after, open)
+    }
+
+    if not after.services.has(service) { found += inside_zones(service, after) }
+  }
+
+  found
+}
+
+fn inside_zones(service: Service, network: Network) -> List<Leftover> {
+  claim every open: Leftover { result.has(open) == is_inside(service, network, open) }
+
+  var found = List<Leftover>()
+  for need in service.needs {
+    if need.from != need.to and network.share_zone(need.from, need.to) {
+      found.push(Leftover { from: need.from, to: need.to, zone: network.zone_of(need.to) })
+    }
+  }
+
+  found
+}
+
+spec fn is_left_open(fitted_before: [Service], after: Network, open: Leftover) -> Bool {
+  any service in fitted_before {
+    not after.services.has(service) and is_inside(service, after, open)
+  }
+}
+
+spec fn is_inside(service: Service, network: Network, open: Leftover) -> Bool {
+  (any need in service.needs { need.from == open.from and need.to == open.to })
+    and open.from != open.to
+    and open.zone != :own
+    and network.zone_of(open.from) == open.zone
+    and network.zone_of(open.to) == open.zone
 }

@@ -2,6 +2,7 @@
 import ./changes { Change, after_changes, changes_add_up, is_made, is_outcome }
 import ./concessions { concessions_only_take_away, hops_after }
 import ./devices { Device, Zone }
+import ./effects { Leftover, cuts_of, leftovers_of, names }
 import ./network { Connection, Network, Service }
 import ./plan { Plan }
 import ./remedies { Draft, Remedy, Wish, grants, is_fair, is_mended }
@@ -56,6 +57,42 @@ pub proof fn a_move_changes_just_that_device(before: Network, device: Device, zo
   spec after = after_changes(before, [:move(device, zone)])
   claim device.is_outside or after.zone_of(device) == zone
   claim differs_only_at(before, after, device)
+}
+
+// A move never blocks a connection without naming its two ends. Between any two that it names,
+// everything passed before, and afterward only what a fitted service needs.
+pub proof fn a_move_cuts_just_what_it_says(
+  before: Plan,
+  after: Plan,
+  device: Device,
+  zone: Zone,
+  attempt: Connection,
+) {
+  require identical(after.network, after_changes(before.network, [:move(device, zone)]))
+  require attempt.from != attempt.to
+
+  spec splits = cuts_of(before.network, [:move(device, zone)]).splits
+  spec is_named = names(splits, attempt.from, attempt.to) or names(splits, attempt.to, attempt.from)
+  claim (permits(write_sheet(before), attempt) and not permits(write_sheet(after), attempt))
+    == (is_named and not is_needed(after.network, attempt))
+}
+
+// A removed service's connection is still allowed just if she's told so, or another service needs
+// it.
+pub proof fn a_removal_leaves_open_just_what_it_says(
+  before: Plan,
+  after: Plan,
+  removed: Service,
+  need: Connection,
+) {
+  require identical(after.network, after_changes(before.network, [:give_up(removed)]))
+  require before.network.services.has(removed) and removed.needs.has(need) and need.from != need.to
+
+  spec open = Leftover { from: need.from, to: need.to, zone: after.network.zone_of(need.to) }
+  spec is_named = leftovers_of(before.network, [:give_up(removed)]).has(open)
+  claim permits(write_sheet(after), need) == (is_named or is_needed(after.network, need))
+
+  prove is_named == after.network.share_zone(need.from, need.to)
 }
 
 pub proof fn unplugging_changes_just_that_device(before: Network, device: Device) {

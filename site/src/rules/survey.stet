@@ -3,7 +3,7 @@ import ./catalog
 import ./devices { Device }
 import ./network { Connection, Service }
 import ./plan { Plan }
-import ./routes { find_route }
+import ./routes { find_route, is_cut_off, is_route }
 import ./separations { Breach, Separation }
 
 // Whether a service or a separation names this device.
@@ -44,7 +44,16 @@ pub fn services_needing(plan: Plan, need: Connection) -> List<Service> {
 
 // The other named parties that would have a route if they stood in the internet's place.
 pub fn parties_getting_through(plan: Plan, apart: Separation) -> List<Device> {
-  others = Device.all.filter(party => party.is_outside and party != apart.from and party != apart.to)
+  claim every party: Device {
+    if plan.in_force.has(apart) { result.has(party) == gets_through(plan, apart, party) }
+  }
+
+  prove if plan.in_force.has(apart) {
+    not is_route(plan.network, [apart.from], apart.from, apart.to)
+  }
+
+  others =
+    Device.all.filter(party => party.is_outside and party != apart.from and party != apart.to)
   if apart.from == :internet {
     others.filter(party => find_route(plan.network, party, apart.to) is not none)
   } else if apart.to == :internet {
@@ -52,4 +61,10 @@ pub fn parties_getting_through(plan: Plan, apart: Separation) -> List<Device> {
   } else {
     []
   }
+}
+
+spec fn gets_through(plan: Plan, apart: Separation, party: Device) -> Bool {
+  from = if apart.from == :internet { party } else { apart.from }
+  to = if apart.to == :internet { party } else { apart.to }
+  party.is_outside and from != to and not is_cut_off(plan.network, from, to)
 }

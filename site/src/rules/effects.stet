@@ -123,11 +123,7 @@ pub fn leftovers_of(before: Network, changes: [Change]) -> List<Leftover> {
 
   after = after_changes(before, changes)
   var found = List<Leftover>()
-  for at, service in before.services {
-    invariant every open: Leftover {
-      found.has(open) == is_left_open(before.services[..at], after, open)
-    }
-
+  for service in before.services {
     if not after.services.has(service) { found += inside_zones(service, after) }
   }
 

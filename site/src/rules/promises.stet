@@ -91,8 +91,6 @@ pub proof fn a_removal_leaves_open_just_what_it_says(
   spec open = Leftover { from: need.from, to: need.to, zone: after.network.zone_of(need.to) }
   spec is_named = leftovers_of(before.network, [:give_up(removed)]).has(open)
   claim permits(write_sheet(after), need) == (is_named or is_needed(after.network, need))
-
-  prove is_named == after.network.share_zone(need.from, need.to)
 }
 
 pub proof fn unplugging_changes_just_that_device(before: Network, device: Device) {

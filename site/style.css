@@ -18,6 +18,7 @@
   --glass: light-dark(#37352f, #0b1524);
   --yellow: #f6c51d;
   --red: light-dark(#c0251b, #ff8b7e);
+  --amber: light-dark(#785400, #f0cf78);
   --green: light-dark(#1c6b3c, #7fdca4);
   --blue: light-dark(#17559f, #8fc2ff);
 
@@ -56,6 +57,11 @@
 @media screen and (min-width: 1000px) {
   .drawing { max-height: max(22rem, 100dvh - 22.5rem) }
 }
+
+/* A warning has one button, under its words. It's "Got it" and not ×, since F8 goes to that one. */
+.toast[data-kind=warning] { display: grid; grid-template-columns: minmax(0, 1fr); gap: .3rem }
+.toast[data-kind=warning] button { justify-self: end }
+.toast[data-kind=warning] .toast-dismiss { display: none }
 
 /* These are the manual's house style, which every chapter shares. */
 h2, h3, p { margin: 0 }

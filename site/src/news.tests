@@ -9,7 +9,7 @@ fn move(tab: BrowserTab, noun: Str, option: Str) {
 }
 
 fn shown_warnings(tab: BrowserTab) -> List<Text> {
-  tab.texts(css("[data-kind=warning]")).map(text => text.replace(" Got it ×", ""))
+  tab.texts(css("[data-kind=warning]")).map(text => text.replace(" Got it", ""))
 }
 
 test "a move says what it has cut, and the bench blocks that" {
@@ -92,4 +92,13 @@ test "a remedy says what its removal leaves open after its move, and doesn't rep
   tab.click("Give the front desk its own zone and give up “Office printing”")
   expect shown_warnings(tab)
     == ["The office PC can still reach the printer inside the Office zone."]
+}
+
+test "on a phone, a warning has one button, which leaves its words the whole width" {
+  tab = open_tab("/")
+  tab.resize(390, 800)
+  move(tab, "the TV screens", "Own zone")
+  expect tab.texts(css("[data-kind=warning] button")) == ["Got it"]
+  notice = tab.bounding_box(css("[data-kind=warning]"))
+  expect tab.bounding_box(css("[data-kind=warning] > span")).width > notice.width - 40.0
 }

@@ -5,5 +5,5 @@
 .choice:hover { border-color: var(--green); background: color-mix(in srgb, var(--green) 9%, var(--paper)) }
 .choice > :global(svg) { flex: none; color: var(--green); font-size: 1.15rem }
 small { display: block; color: var(--muted-foreground) }
-.cuts { margin-block: .2rem .1rem; color: var(--red) }
+.cuts { margin-block: .2rem .1rem; color: var(--amber) }
 .choice + h3 { margin-top: .6rem }

@@ -48,6 +48,9 @@ pub view SitePicker(on.close) {
       <SampleCard sample={samples.hotel} emblem={:front_desk} on.open={open(value)}>
         "Sound today, but the manager wants guests to print."
       </SampleCard>
+      <SampleCard sample={samples.wired_hotel} emblem={:file_server} on.open={open(value)}>
+        "The same hotel, with its VLANs and addresses."
+      </SampleCard>
       <SampleCard sample={samples.cafe} emblem={:till} on.open={open(value)}>
         "A small one, where the printer is closer to the till than it looks."
       </SampleCard>

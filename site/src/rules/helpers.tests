@@ -1,7 +1,9 @@
 // Builds networks for tests, and has a slow model of what can reach what.
 import random
+import ./addresses { Block, dotted }
 import ./devices { Device, Zone }
 import ./network { Connection, Network, PortNumber, Protocol, Service, tcp }
+import ./numbers { Lan, Number, lan_of }
 import ./plan { Plan }
 import ./separations { Separation }
 
@@ -26,6 +28,14 @@ pub fn network_of(links: [(Pick, Pick)], places: [(Pick, Bool)]) -> Network {
   }
 
   built
+}
+
+fn block(text: Str) -> Block { Block.read(text) else panic("the test has a typo") }
+
+pub fn subnet_for(lan: Lan, text: Str) -> Number { :subnet(lan, block(text)) }
+
+pub fn given(owner: Device, text: Str) -> Number {
+  :addresses(owner, text.split(',').list().map(block))
 }
 
 // These are few, so that needs overlap, and some begin with the same digits as others.
@@ -61,6 +71,31 @@ pub fn Builder.plan(edit self) -> Plan {
   }
 
   Plan(built, apart)
+}
+
+// It tries each slot with numbers from a few short runs, so some clash and are left out.
+pub fn Builder.numbered_plan(edit self) -> Plan {
+  var built = @plan()
+  for member in Device.all {
+    if member.is_outside {
+      (subnet, other) = (16 * @dice.below(16), @dice.below(250))
+      _ = built.enter(given(member, "11.0.0.{subnet}/28, 172.32.0.{other}-172.32.0.{other + 5}"))
+    } else {
+      (lan, start) = (lan_of(built.network, member), ["10.0.0", "172.31.255", "192.168.0"][@dice.below(3)])
+      _ = built.enter(:vlan(lan, 1 + @dice.below(12)))
+      _ = built.enter(subnet_for(lan, "{start}.{32 * @dice.below(8)}/{27 + @dice.below(4)}"))
+    }
+  }
+
+  for number in copy built.numbers {
+    :subnet(lan, subnet) = number else continue
+    for member in Device.all.filter(other => lan_of(built.network, other) == lan) {
+      first = subnet.first + u32(@dice.below(subnet.last - subnet.first))
+      _ = built.enter(given(member, "{dotted(first)}-{dotted(first + u32(@dice.below(2)))}"))
+    }
+  }
+
+  built
 }
 
 pub fn Builder.service(edit self, name: Str) -> Service {

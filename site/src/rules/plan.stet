@@ -1,7 +1,8 @@
-// A site's plan: its network, and the separations that the network has to keep.
+// A site's plan: its network, the separations that the network has to keep, and its numbers.
 import ./changes { Change, after_changes }
 import ./lists { has_repeats }
 import ./network { Network }
+import ./numbers { Flaw, Number, Slot, are_flawless, flaw_in, still_fitting, still_in_place }
 import ./routes { is_route }
 import ./separations { Breach, Separation, find_breach, keeps, keeps_all }
 
@@ -10,6 +11,7 @@ pub type Plan {
   pub readonly network: Network,
   pub readonly in_force: List<Separation>,
   pub readonly waiting: List<Separation>,
+  pub readonly numbers: List<Number>,
 }
   // No route, however long, breaks a separation that's in force.
   claim keeps_all(@network, @in_force)
@@ -23,7 +25,7 @@ pub fn Plan.new(take network: Network, separations: [Separation]) -> Plan {
 
   in_force = separations.filter(separation => separation.holds_in(network))
   waiting = separations.filter(separation => not separation.holds_in(network))
-  Plan { network, in_force, waiting }
+  Plan { network, in_force, waiting, numbers: [] }
 }
 
 pub fn Plan.separations(self) -> List<Separation> { copy @in_force + copy @waiting }
@@ -54,7 +56,9 @@ pub fn Plan.apply(edit self, changes: [Change]) -> Bool {
   claim if (old self).is_loadable() { @is_loadable() }
 
   if @breach_after(changes) is not none { return false }
-  self = Plan(after_changes(copy @network, changes), @separations())
+  var next = Plan(after_changes(copy @network, changes), @separations())
+  next.numbers = still_in_place(@numbers, @network, next.network, @separations())
+  self = next
   true
 }
 
@@ -78,13 +82,34 @@ pub fn Plan.withdraw(edit self, separation: Separation) {
     @has(other) == ((old self).has(other) and other != separation)
   }
 
+  // A device that only this separation named leaves the site with it.
+  remaining = @separations().filter(other => other != separation)
+  @numbers = still_in_place(@numbers, @network, @network, remaining)
   @in_force.retain(other => other != separation)
   @waiting.retain(other => other != separation)
 }
 
+// Puts a number in its slot, or returns why not and changes nothing.
+pub fn Plan.enter(edit self, number: Number) -> Flaw? {
+  if flaw_in(number, @numbers, @network, @separations()) is some(flaw) { return flaw }
+  if @numbers.has(number) { return none }
+  others = @numbers.filter(other => other.slot() != number.slot())
+  @numbers = still_fitting(others + [number], @network)
+  none
+}
+
+pub fn Plan.clear(edit self, slot: Slot) {
+  @numbers = still_fitting(@numbers.filter(other => other.slot() != slot), @network)
+}
+
 // What's saved doesn't say which separations are in force. Loading works that out again, so a file
-// that's been edited by hand can't pass off a broken one as kept.
-pub data SavedPlan { network: Network, separations: List<Separation> }
+// that's been edited by hand can't pass off a broken one as kept. A site with no numbers is saved
+// without that field, as it was before there were any.
+pub data SavedPlan {
+  network: Network,
+  separations: List<Separation>,
+  numbers: List<Number>? = none,
+}
 
 // Loading refuses any other plan, so an edit that made one would lose her site at the next reload.
 pub spec fn Plan.is_loadable(self) -> Bool {
@@ -97,12 +122,17 @@ pub spec fn Plan.is_loadable(self) -> Bool {
 }
 
 pub Plan is StandIn {
-  fn stand_in(self) -> SavedPlan { SavedPlan { network: @network, separations: @separations() } }
+  fn stand_in(self) -> SavedPlan {
+    numbers: List<Number>? = if @numbers.is_empty() { none } else { @numbers }
+    SavedPlan { network: @network, separations: @separations(), numbers }
+  }
 
   fn from_stand_in(take saved: SavedPlan) -> Plan? {
     if has_repeats(saved.network.services) or has_repeats(saved.separations) { return none }
     if saved.separations.any(separation => separation.from == separation.to) { return none }
-    Plan(saved.network, saved.separations)
+    numbers = saved.numbers else []
+    if not are_flawless(numbers, saved.network, saved.separations) { return none }
+    Plan { ..Plan(saved.network, saved.separations), numbers }
   }
 }
 

@@ -47,3 +47,9 @@ pub fn find_breach(network: Network, separations: [Separation]) -> Breach? {
 
   none
 }
+
+// Whether a service or a separation names this device.
+pub fn is_named_in(network: Network, separations: [Separation], device: Device) -> Bool {
+  network.services.any(service => service.involves(device))
+    or separations.any(apart => apart.from == device or apart.to == device)
+}

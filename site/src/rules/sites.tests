@@ -1,6 +1,6 @@
 import ./desk { Desk, read_desk }
 import ./devices { Device, Zone }
-import ./helpers { Builder, link }
+import ./helpers { Builder, given, link, subnet_for }
 import ./network { Network, Service, tcp, udp }
 import ./samples
 import ./separations { Separation }
@@ -99,4 +99,61 @@ test "whatever the page saves reads back, from a file or from the browser" (seed
   kept = Desk { ..Desk(saved), set_aside: [samples.blank, Site { name, plan: builder.plan() }] }
   expect read_site(json.encode(saved)) == saved
   expect read_desk(json.encode(kept)) == kept and read_desk(json.encode(saved)) == Desk(saved)
+}
+
+test "so does a site with numbers" (seed: Int) {
+  var builder = Builder(seed)
+  saved = Site { name: "Inn", plan: builder.numbered_plan() }
+  kept = Desk { ..Desk(saved), set_aside: [Site { name: "Annex", plan: builder.numbered_plan() }] }
+  expect read_site(json.encode(saved)) == saved and read_desk(json.encode(kept)) == kept
+}
+
+const numbered_file: Str = embed "old_saves/numbers.json"
+
+test "an old file with each kind of number loads with them all" {
+  loaded = read_site(numbered_file) else panic("it was refused")
+  expect loaded.plan.numbers == [
+    :vlan(:shared(:office), 1),
+    :vlan(:own(:phones), 4094),
+    subnet_for(:shared(:office), "10.0.20.0/24"),
+    subnet_for(:own(:phones), "192.168.7.0/30"),
+    given(:printer, "10.0.20.5"),
+    given(:office_pc, "10.0.20.10-10.0.20.19"),
+    given(:phones, "192.168.7.1"),
+    given(:it_support, "198.51.100.7"),
+    given(:card_processor, "203.0.113.0/26, 203.0.113.200, 192.0.2.16-192.0.2.31"),
+  ]
+}
+
+test "a file whose numbers break a rule is refused whole" {
+  vlan = `{"vlan": [{"shared": "office"}, 1]},`
+  for (right, wrong) in [
+    ("4094", "4095"),
+    ("4094", "0"),
+    ("4094", "1"),
+    (vlan, vlan + vlan),
+    (vlan, vlan + vlan.replace("1", "2")),
+    (vlan, vlan.replace("office", "staff")),
+    (vlan, vlan.replace("office", "own")),
+    (`{"own": "phones"}, 4094`, `{"own": "printer"}, 4094`),
+    (`"to": "phones"`, `"to": "till"`),
+    (`["printer", "office"]`, `["printer", "staff"]`),
+    (`{"subnet": [{"shared": "office"}, "10.0.20.0/24"]},`, ""),
+    ("192.168.7.", "192.169.7."),
+    ("192.168.7.", "10.0.20."),
+    ("10.0.20.0/24", "10.0.20.1/24"),
+    ("10.0.20.5", "10.0.20.19"),
+    ("10.0.20.5", "10.0.20.05"),
+    ("10.0.20.5", "10.0.20.255"),
+    (`"10.0.20.5"`, `"10.0.20.5", "10.0.20.6"`),
+    (`"10.0.20.5"`, ""),
+    (`"198.51.100.7"`, ""),
+    ("198.51.100.7", "192.0.2.31"),
+    ("198.51.100.7", "10.9.9.9"),
+    ("198.51.100.7", "127.0.0.1"),
+    ("it_support", "internet"),
+  ] {
+    text = numbered_file.replace(right, wrong)
+    expect (read_site(text) is none and read_desk(text) is none, wrong) == (true, wrong)
+  }
 }

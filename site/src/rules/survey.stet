@@ -4,12 +4,10 @@ import ./devices { Device }
 import ./network { Connection, Service }
 import ./plan { Plan }
 import ./routes { find_route, is_cut_off, is_route }
-import ./separations { Breach, Separation }
+import ./separations { Breach, Separation, is_named_in }
 
-// Whether a service or a separation names this device.
 pub fn is_in_use(plan: Plan, device: Device) -> Bool {
-  plan.network.services.any(service => service.involves(device))
-    or plan.separations().any(apart => apart.from == device or apart.to == device)
+  is_named_in(plan.network, plan.separations(), device)
 }
 
 pub fn devices_in(plan: Plan) -> List<Device> {

@@ -2,11 +2,14 @@
 import fields
 import ./rules/devices { Device, Zone }
 import ./rules/network { Connection, Network }
+import ./rules/numbers { Lan, Number, Slot, lans_of, number_in }
 import ./rules/plan { Plan }
 import ./rules/separations { Separation }
 import ./rules/sheet { Rule, write_sheet }
-import ./rules/survey { devices_in, services_needing }
-import ./wording { caveat, listed, port_of, separation_title }
+import ./rules/survey { devices_in, missing_numbers, services_needing }
+import ./wording {
+  caveat, lan_noun, listed, nouns, port_of, private_subnets, separation_title, written,
+}
 
 pub data Line {
   number: Int,
@@ -79,6 +82,7 @@ fn columns_of(rule: Rule) -> (Text, Text, Text) {
     :keep_apart(apart) => (token(apart.from.label), token(apart.to.label), "any")
     :allow(need) => (source_of(need), token(need.to.label), port_of(need))
     :allow_within(zone, _) => (token(zone.label), token(zone.label), "any")
+    :allow_alone(device) => (lan_word(:own(device)), lan_word(:own(device)), "any")
     :block_the_rest => ("any", "any", "any")
   }
 }
@@ -88,6 +92,13 @@ fn source_of(need: Connection) -> Text {
 }
 
 fn token(label: Str) -> Text { label.lower_ascii().replace(" ", "-") }
+
+fn lan_word(lan: Lan) -> Text {
+  match lan {
+    :shared(zone) => token(zone.label)
+    :own(device) => "{token(device.label)}-alone"
+  }
+}
 
 fn note_on(rule: Rule, plan: Plan) -> Text {
   match rule {
@@ -99,19 +110,27 @@ fn note_on(rule: Rule, plan: Plan) -> Text {
       names = services_needing(plan, need).map(service => "“{service.name}”")
       "For {listed(names)}."
     }
-    :allow_within(_, _) => "Inside one zone, so it never meets the firewall."
+    :allow_within(_, _) | :allow_alone(_) => "Inside one zone, so it never meets the firewall."
     :block_the_rest => "Everything that wasn't chosen."
   }
 }
 
 // Says what the words in the rules stand for.
-pub fn key_lines(plan: Plan) -> List<Text> { zone_lines(plan) + outside_lines(plan) }
+pub fn key_lines(plan: Plan) -> List<Text> {
+  zone_lines(plan) + net_lines(plan) + address_lines(plan) + outside_lines(plan)
+}
 
 fn outside_lines(plan: Plan) -> List<Text> {
-  if not devices_in(plan).has(:internet) { return [] }
+  if plan.numbers.is_empty() and not devices_in(plan).has(:internet) { return [] }
+  extent = if plan.numbers.is_empty() {
+    "off the site"
+  } else {
+    "except {private_subnets().join(", ")}"
+  }
+
   parties = Device.all.filter(device => device.is_outside and device != :internet)
   [
-    "OUTSIDE any-outside = every address off the site",
+    "OUTSIDE any-outside = every address {extent}",
     "OUTSIDE internet = any-outside except {parties.map(party => token(party.label)).join(", ")}",
   ]
 }
@@ -126,8 +145,54 @@ fn zone_lines(plan: Plan) -> List<Text> {
 
 fn definitions(zone: Zone, members: [Device]) -> List<Text> {
   names = members.map(device => token(device.label))
-  if zone == :own { return names.map(name => "ZONE {name}-alone = {name}") }
+  if zone == :own {
+    return members.map(device => "ZONE {lan_word(:own(device))} = {token(device.label)}")
+  }
+
   if names.is_empty() { [] } else { ["ZONE {token(zone.label)} = {names.join(", ")}"] }
+}
+
+fn net_lines(plan: Plan) -> List<Text> {
+  lans_of(plan.network, devices_in(plan)).filter_map(lan => {
+    vlan = number_in(plan.numbers, :vlan(lan)).map(number => "vlan {written(number)}")
+    parts = [vlan, number_in(plan.numbers, :subnet(lan)).map(written)].filter_map(part => part)
+    if parts.is_empty() { none } else { "NET {lan_word(lan)} = {parts.join(", ")}" }
+  })
+}
+
+fn address_lines(plan: Plan) -> List<Text> {
+  Device.all.filter_map(device => {
+    "ADDRESS {token(device.label)} = {written(try number_in(plan.numbers, :addresses(device)))}"
+  })
+}
+
+// A site with no numbers has a sheet of names alone, so it lacks nothing.
+pub fn missing_warning(plan: Plan) -> Text? {
+  if plan.numbers.is_empty() { return none }
+  var vlans = List<Text>(), subnets = List<Text>(), devices = List<Device>()
+  for slot in missing_numbers(plan) {
+    match slot {
+      :vlan(lan) => vlans.push(lan_noun(lan))
+      :subnet(lan) => subnets.push(lan_noun(lan))
+      :addresses(device) => devices.push(device)
+    }
+  }
+
+  lacking = [
+    ("a VLAN", listed(vlans)),
+    ("a subnet", listed(subnets)),
+    ("an address", nouns(devices)),
+  ]
+    .filter(((_, owners)) => not owners.is_empty())
+    .map(((kind, owners)) => "{kind} for {owners}")
+  if lacking.is_empty() { return none }
+  warning = "MISSING: {lacking.join("; ")}."
+  parties = devices.filter(device => device.is_outside)
+  if parties.is_empty() {
+    warning
+  } else {
+    "{warning} A firewall would take {nouns(parties)} for the internet."
+  }
 }
 
 pub fn warning_about(waiting: Separation) -> Text {
@@ -138,7 +203,8 @@ pub const how_to_read =
   "The first rule that matches decides. Replies to an allowed connection are allowed."
 
 pub fn sheet_text(name: Str, plan: Plan) -> Text {
-  heading = ["Firewall rules for {name}", how_to_read] + plan.waiting.map(warning_about)
+  var heading = ["Firewall rules for {name}", how_to_read] + plan.waiting.map(warning_about)
+  if missing_warning(plan) is some(warning) { heading.push(warning) }
   paragraphs = [heading.map(line => comment(line)), key_lines(plan), lines_of(plan).map(rule_text)]
   paragraphs.filter(lines => not lines.is_empty()).map(lines => "{lines.join("\n")}\n").join("\n")
 }

@@ -1,7 +1,7 @@
 import unicode
 import ./bench { Sheet }
 import ./sheet_reader { Reader, word_for }
-import ./rules/helpers { Builder, Pick, device, model_hops, network_of, ports }
+import ./rules/helpers { Builder, Pick, device, given, model_hops, network_of, ports, subnet_for }
 import ./rules/catalog
 import ./rules/lists { distinct }
 import ./rules/network { PortNumber, Protocol, Service, tcp, udp }
@@ -74,13 +74,13 @@ test "a name can't smuggle a rule onto the sheet" {
 }
 
 // What she chose, read from the network's fields without any of the page's code.
-fn model_allows(given: Network, attempt: Connection) -> Bool {
+fn model_allows(chosen: Network, attempt: Connection) -> Bool {
   (from, to) = (attempt.from, attempt.to)
-  if given.zones.get(from) is some(zone) and zone != :own and given.zones.get(to) == zone {
+  if chosen.zones.get(from) is some(zone) and zone != :own and chosen.zones.get(to) == zone {
     return true
   }
 
-  given.services.any(
+  chosen.services.any(
     service => service.needs.has(attempt)
       or (from.is_outside and service.needs.has(Connection { ..attempt, from: :internet }))
   )
@@ -93,7 +93,8 @@ fn expect_agreement(plan: Plan, sources: [Device], tried_ports: [PortNumber]) {
       for attempt in tried_ports.flat_map(port => [tcp(from, to, port), udp(from, to, port)]) {
         line = sheet.deciding_line(attempt)
         expect reader.follow(attempt) == some((line.number, line.is_allowed))
-        expect line.is_allowed == model_allows(plan.network, attempt)
+        is_inside_own_zone = from == to and plan.numbers.any(it => it.slot() == :subnet(:own(to)))
+        expect line.is_allowed == (model_allows(plan.network, attempt) or is_inside_own_zone)
       }
     }
   }
@@ -180,4 +181,76 @@ test "a separation's note names just the parties that have a route in the intern
     expect lines[i].note
       == "{separation_title(apart)}.{if through.is_empty() { "" } else { sentence }}"
   }
+}
+
+// The page wrote these before it had numbers.
+const old_hotel_sheet: Str = embed "rules/old_saves/hotel_sheet.txt"
+const old_hostel_sheet: Str = embed "rules/old_saves/hostel_sheet.txt"
+
+test "a site with no numbers has the sheet that it always had, even if it once had some" {
+  expect sheet_text(samples.hotel.name, samples.hotel.plan) == old_hotel_sheet
+  expect sheet_text(samples.hostel.name, samples.hostel.plan) == old_hostel_sheet
+  var cleared = copy samples.wired_hotel.plan
+  for number in samples.wired_hotel.plan.numbers { cleared.clear(number.slot()) }
+  expect sheet_text(samples.hotel.name, cleared) == old_hotel_sheet
+}
+
+test "the wired hotel's sheet is the plain one's, with its numbers above the rules" {
+  numbers = """
+    NET guest-zone = vlan 10, 10.0.8.0/22
+    NET office-zone = vlan 20, 10.0.20.0/24
+    NET payments-zone = vlan 30, 10.0.30.0/28
+    NET security-zone = vlan 40, 10.0.40.0/24
+    NET building-zone = vlan 50, 10.0.50.0/24
+    ADDRESS guests = 10.0.9.0-10.0.11.254
+    ADDRESS tv-screens = 10.0.8.10-10.0.8.59
+    ADDRESS printer = 10.0.20.5
+    ADDRESS file-server = 10.0.20.6
+    ADDRESS office-pc = 10.0.20.10
+    ADDRESS front-desk = 10.0.20.11
+    ADDRESS payment-terminals = 10.0.30.2-10.0.30.5
+    ADDRESS cameras = 10.0.40.20-10.0.40.39
+    ADDRESS video-recorder = 10.0.40.2
+    ADDRESS door-locks = 10.0.50.10-10.0.50.69
+    ADDRESS camera-vendor = 198.51.100.7
+    ADDRESS card-processor = 203.0.113.0/26, 203.0.113.200
+    ADDRESS booking-system = 192.0.2.16-192.0.2.31
+    OUTSIDE any-outside = every address except 10.0.0.0/8, 172.16.0.0/12, 192.168.0.0/16
+    """
+
+  expect sheet_text(samples.hotel.name, samples.wired_hotel.plan)
+    == old_hotel_sheet.replace("OUTSIDE any-outside = every address off the site", numbers)
+}
+
+test "one number is enough for a sheet that says what the others lack" {
+  var plan = Plan(Network {}, [
+    Separation { from: :it_support, to: :phones },
+    Separation { from: :bookings, to: :till },
+  ])
+  expect plan.enter(:vlan(:own(:till), 7)) is none
+  expect missing_warning(plan)
+    == "MISSING: a VLAN for the phones' own zone; a subnet for the phones' own zone and the till's own zone; an address for the phones, the till, the booking system and IT support. A firewall would take the booking system and IT support for the internet."
+  expect lines_of(plan).size == 3
+
+  expect plan.enter(subnet_for(:own(:phones), "10.0.0.0/8")) is none
+  expect key_lines(plan)[..5] == [
+    "ZONE phones-alone = phones",
+    "ZONE till-alone = till",
+    "NET phones-alone = 10.0.0.0/8",
+    "NET till-alone = vlan 7",
+    "OUTSIDE any-outside = every address except 10.0.0.0/8, 172.16.0.0/12, 192.168.0.0/16",
+  ]
+  expect lines_of(plan).map(line => line.from)
+    == ["it-support", "booking-system", "phones-alone", "any"]
+}
+
+test "the sheet gives every number, and numbers change no verdict by name" (seed: Int) {
+  var builder = Builder(seed)
+  plan = builder.numbered_plan()
+  reader = Reader(sheet_text("Test", plan).lines())
+  (zones, owners) = (reader.zones.keys(), Device.all.map(word_for))
+  expect reader.addresses.keys().all(name => zones.has(name) or owners.has(name))
+  expect reader.vlans.size + reader.addresses.count((_, blocks) => not blocks.is_empty())
+    == plan.numbers.size
+  expect_agreement(plan, builder.cast[..2], ports)
 }

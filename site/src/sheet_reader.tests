@@ -9,6 +9,9 @@ pub type Reader {
   pub readonly zones: Map<Text, List<Text>> = Map(),
   words_for_outside: List<Text> = [],
   not_internet: List<Text> = [],
+  not_outside: List<Text> = [],
+  pub readonly vlans: Map<Text, Text> = Map(),
+  pub readonly addresses: Map<Text, List<Text>> = Map(),
   rules: List<WrittenRule> = [],
 }
 
@@ -20,6 +23,15 @@ pub fn Reader.new(lines: [Str]) -> Reader {
       ["ZONE", name, "=", ..] => reader.zones[name] = without_commas(words[3..])
       ["OUTSIDE", name, "=", "every", "address", "off", "the", "site"] =>
         reader.words_for_outside.push(name)
+      ["NET", name, "=", "vlan", vlan, ..] => {
+        reader.vlans[name] = vlan.replace(",", "")
+        reader.addresses[name] = without_commas(words[5..])
+      }
+      ["NET" | "ADDRESS", name, "=", ..] => reader.addresses[name] = without_commas(words[3..])
+      ["OUTSIDE", name, "=", "every", "address", "except", ..] => {
+        reader.words_for_outside.push(name)
+        reader.not_outside = without_commas(words[6..])
+      }
       ["OUTSIDE", "internet", "=", "any-outside", "except", ..] =>
         reader.not_internet = without_commas(words[5..])
       [digits, "ALLOW" | "BLOCK", from, "->", to, traffic] => {

@@ -1,8 +1,10 @@
 // The sentences that more than one part of the page uses.
+import ./rules/addresses { private_blocks }
 import ./rules/changes { Change }
 import ./rules/devices { Device }
 import ./rules/effects { Cuts }
 import ./rules/network { Connection }
+import ./rules/numbers { Lan, Number }
 import ./rules/plan { Plan }
 import ./rules/separations { Breach, Separation }
 import ./rules/survey { parties_getting_through }
@@ -33,6 +35,24 @@ pub fn listed(words: [Text]) -> Text {
 expect listed([]) == "" and listed(["a"]) == "a" and listed(["a", "b", "c"]) == "a, b and c"
 
 pub fn nouns(devices: [Device]) -> Text { listed(devices.map(device => "{device.noun}")) }
+
+pub fn lan_noun(lan: Lan) -> Text {
+  match lan {
+    :shared(zone) => "the {zone.label}"
+    :own(device) => "{device.noun}{if device.is_plural { "'" } else { "'s" }} own zone"
+  }
+}
+
+// A number as she would type it.
+pub fn written(number: Number) -> Text {
+  match number {
+    :vlan(_, vlan) => "{vlan}"
+    :subnet(_, subnet) => "{subnet}"
+    :addresses(_, blocks) => blocks.map(block => "{block}").join(", ")
+  }
+}
+
+pub fn private_subnets() -> List<Text> { private_blocks.map(block => "{block}") }
 
 pub fn port_of(connection: Connection) -> Text { "{connection.protocol.name}/{connection.port}" }
 

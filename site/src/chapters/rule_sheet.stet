@@ -4,7 +4,7 @@ import icons { Icon }
 import extra/data_table
 import widgets/toasts
 import ../job
-import ../notation { how_to_read, key_lines, sheet_text, warning_about }
+import ../notation { how_to_read, key_lines, missing_warning, sheet_text, warning_about }
 
 const columns = [
   data_table.column("number", "No.", sortable: false),
@@ -26,6 +26,9 @@ pub view RuleSheet(marked: Int?) {
     <button class="small" on.click={Window.print()}><Icon name={icons.printer}/>"Print"</button>
   </header>
   for warning in job.plan.waiting.map(warning_about) { <p class="alert danger">{warning}</p> }
+  if missing_warning(job.plan) is some(warning) {
+    <p id="missing" class="alert warning">{warning}</p>
+  }
   <ul class="zone-lines" aria-label="Key to the rules">
     for line in key_lines(job.plan) { <li>{line}</li> }
   </ul>

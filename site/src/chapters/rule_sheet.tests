@@ -1,7 +1,7 @@
 import json
 import test_tabs { BrowserTab, css, open_tab }
 import ../rules/catalog
-import ../rules/helpers { Builder }
+import ../rules/helpers { Builder, given, subnet_for }
 import ../rules/network { Network, Service, udp }
 import ../rules/plan { Plan }
 import ../rules/samples
@@ -63,9 +63,10 @@ fn without_padding(text: Str) -> List<Text> {
 }
 
 test "the screen has every line of the file, and the bench agrees with the screen" {
-  set_time_limit(120s)
-  var builder = Builder(each(0..8))
-  plan = builder.plan()
+  set_time_limit(240s)
+  seed = each(0..11)
+  var builder = Builder(seed)
+  plan = if seed < 8 { builder.plan() } else { builder.numbered_plan() }
   tab = open_sheet_of(plan)
   tab.click("Download")
   seen = transcript(tab)
@@ -93,9 +94,19 @@ fn longest_sheet() -> Plan {
   Plan(full.with_device(:tablets, :staff), hostel.separations())
 }
 
+// Numbers add longer lines above the rules, and a rule with the longest name at both ends.
+fn longest_numbered_sheet() -> Plan {
+  var plan = longest_sheet()
+  expect plan.apply([:move(:terminals, :own)])
+  expect plan.enter(subnet_for(:own(:terminals), "192.168.100.100/30")) is none
+  ranges = List.filled_by(9, i => "203.10{i}.100.100-203.10{i}.100.200")
+  expect plan.enter(given(:card_processor, ranges.join(","))) is none
+  plan
+}
+
 test "on paper the sheet is whole, with nothing cut off and no controls" {
   set_time_limit(120s)
-  plan = longest_sheet()
+  plan = if each(false, true) { longest_numbered_sheet() } else { longest_sheet() }
   tab = open_sheet_of(plan)
   tab.click("Copy")
   expect tab.is_visible("The rule sheet is copied.")

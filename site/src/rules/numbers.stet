@@ -1,7 +1,7 @@
 // The VLANs, subnets and addresses that she gives to zones, devices and named parties.
 import ./addresses { Block }
 import ./devices { Device, Zone }
-import ./lists { has_repeats }
+import ./lists { distinct, has_repeats }
 import ./network { Network }
 import ./separations { Separation, is_named_in }
 
@@ -131,4 +131,10 @@ pub fn still_in_place(
     has_moved = number is :addresses(device, _) and lan_of(before, device) != lan_of(after, device)
     not has_moved and number.slot().exists_in(after, separations)
   })
+}
+
+// The zones that these devices are in. The shared ones come first.
+pub fn lans_of(network: Network, devices: [Device]) -> List<Lan> {
+  on_site = devices.filter(device => not device.is_outside)
+  distinct(on_site.sorted_by(device => Int(network.zone_of(device))).map(device => lan_of(network, device)))
 }

@@ -2,6 +2,7 @@
 import ./devices { Device, Zone }
 import ./lists { distinct }
 import ./network { Connection, Network, Service }
+import ./numbers { number_in }
 import ./plan { Plan }
 import ./routes { is_route }
 import ./separations { Separation }
@@ -10,6 +11,7 @@ pub type Rule =
   | keep_apart(Separation)
   | allow(Connection)
   | allow_within(zone: Zone, members: List<Device>)
+  | allow_alone(Device)
   | block_the_rest
 
 pub fn Rule.matches(self, attempt: Connection) -> Bool {
@@ -17,11 +19,12 @@ pub fn Rule.matches(self, attempt: Connection) -> Bool {
     :keep_apart(separation) => separation.from == attempt.from and separation.to == attempt.to
     :allow(need) => need.covers(attempt)
     :allow_within(_, members) => members.has(attempt.from) and members.has(attempt.to)
+    :allow_alone(device) => attempt.from == device and attempt.to == device
     :block_the_rest => true
   }
 }
 
-pub fn Rule.allows(self) -> Bool { self is :allow(_) | :allow_within(_, _) }
+pub fn Rule.allows(self) -> Bool { self is :allow(_) | :allow_within(_, _) | :allow_alone(_) }
 
 // A zone's rule lists just the devices that are wired into it.
 pub spec fn Rule.fits(self, network: Network) -> Bool {
@@ -65,7 +68,7 @@ pub fn write_sheet(plan: Plan) -> List<Rule> {
   claim result.has(:block_the_rest)
   claim every rule in result { rule.fits(plan.network) }
 
-  in_order(separation_rules(plan), allowing_rules(plan.network))
+  in_order(separation_rules(plan), allowing_rules(plan.network) + own_zone_rules(plan))
 }
 
 spec fn has_match(rules: [Rule], attempt: Connection) -> Bool {
@@ -132,4 +135,11 @@ fn zone_rules(network: Network) -> List<Rule> {
   }
 
   rules
+}
+
+// An own zone with a subnet has room for several addresses, which talk through the switch.
+fn own_zone_rules(plan: Plan) -> List<Rule> {
+  Device.all
+    .filter(device => number_in(plan.numbers, :subnet(:own(device))) is not none)
+    .map(device => Rule.allow_alone(device))
 }

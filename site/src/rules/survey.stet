@@ -2,6 +2,7 @@
 import ./catalog
 import ./devices { Device }
 import ./network { Connection, Service }
+import ./numbers { Slot, lans_of, number_in }
 import ./plan { Plan }
 import ./routes { find_route, is_cut_off, is_route }
 import ./separations { Breach, Separation, is_named_in }
@@ -12,6 +13,14 @@ pub fn is_in_use(plan: Plan, device: Device) -> Bool {
 
 pub fn devices_in(plan: Plan) -> List<Device> {
   Device.all.filter(device => plan.network.zones.has(device) or is_in_use(plan, device))
+}
+
+// The numbers that the zones, devices and named parties in the drawing still lack.
+pub fn missing_numbers(plan: Plan) -> List<Slot> {
+  drawn = devices_in(plan).filter(device => device != :internet)
+  slots = lans_of(plan.network, drawn).flat_map(lan => [Slot.vlan(lan), Slot.subnet(lan)])
+    + drawn.map(device => Slot.addresses(device))
+  slots.filter(slot => number_in(plan.numbers, slot) is none)
 }
 
 // The shortest route to each of the other devices that `from` can reach, with the nearest first.

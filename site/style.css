@@ -59,8 +59,8 @@
 }
 
 /* A warning has one button, under its words. It's "Got it" and not ×, since F8 goes to that one. */
-.toast[data-kind=warning] { display: grid; grid-template-columns: minmax(0, 1fr); gap: .3rem }
-.toast[data-kind=warning] button { justify-self: end }
+.toast[data-kind=warning] { flex-wrap: wrap; justify-content: end; row-gap: .3rem }
+.toast[data-kind=warning] > span { flex-basis: 100% }
 .toast[data-kind=warning] .toast-dismiss { display: none }
 
 /* These are the manual's house style, which every chapter shares. */

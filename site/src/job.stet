@@ -4,21 +4,25 @@ import storage
 import extra/undo
 import widgets/toasts
 import ./bench { Sheet }
+import ./entry { with_entry }
 import ./news { side_effects, warnings }
 import ./rules/changes { Change }
 import ./rules/desk { Desk, read_desk }
 import ./rules/lists { distinct }
 import ./rules/network { Network }
+import ./rules/numbers { Number, Slot, lost_between }
+import ./rules/plan { Plan }
 import ./rules/samples
 import ./rules/separations { Separation }
 import ./rules/sites { Site }
 import ./rules/survey { ruled_out }
+import ./wording { loss_warnings }
 
 // The name's field while she's typing in it, and the name that the site had before.
 data Renaming { typed: Text, earlier: Text }
 
-// What the last change did inside the zones, and the network that it left.
-data Warning { text: Text, about: Network }
+// What the last change did inside the zones or to the numbers, and how it left them.
+data Warning { text: Text, network: Network, numbers: List<Number> }
 
 var renaming: Renaming? = none
 var warning: Warning? = none
@@ -70,7 +74,7 @@ task show_warning {
 
 // After an Undo or any other change, the bench might no longer agree with it.
 task forget_warning {
-  run while @warning is some(given) and given.about != @plan.network
+  run while @warning is some(given) and (given.network != @plan.network or given.numbers != @plan.numbers)
 
   @warning = none
 }
@@ -80,6 +84,13 @@ fn revise(make_change: fn(edit Desk)) {
   var next = copy @store.value
   @history.change(edit next, make_change)
   @store.set(next)
+}
+
+fn revise_plan(next: Plan, cautions: [Text]) {
+  revise(it => it.plan = next)
+  if not cautions.is_empty() {
+    @warning = Warning { text: cautions.join(" "), network: next.network, numbers: next.numbers }
+  }
 }
 
 pub fn open(other: Site) { revise(it => it.open(other)) }
@@ -101,21 +112,28 @@ pub fn finish_renaming() {
 
 pub fn declare(separation: Separation) { revise(it => it.plan.declare(separation)) }
 
-pub fn withdraw(separation: Separation) { revise(it => it.plan.withdraw(separation)) }
+pub fn withdraw(separation: Separation) {
+  var next = copy @plan
+  next.withdraw(separation)
+  revise_plan(next, loss_warnings(lost_between(@plan.numbers, next.numbers)))
+}
 
 // Returns false, having changed nothing, if the changes would open a forbidden route.
-pub fn apply(changes: [Change], are_cuts_shown: Bool = false) -> Bool {
+pub fn apply(changes: [Change], are_costs_shown: Bool = false) -> Bool {
   var next = copy @plan
   if not next.apply(changes) { return false }
   effects = side_effects(@plan, next)
-  cautions = warnings(@plan.network, changes, are_cuts_shown)
-  revise(it => it.plan = next)
+  revise_plan(next, warnings(@plan, changes, are_costs_shown))
   if not effects.is_empty() { toasts.show(effects.join(" "), duration: 7s) }
-  if not cautions.is_empty() {
-    @warning = Warning { text: cautions.join(" "), about: next.network }
-  }
-
   true
+}
+
+// Returns the reason, having changed nothing, if the entry is refused.
+pub fn enter(slot: Slot, typed: Str) -> Text? {
+  next = with_entry(@plan, slot, typed) catch refusal { return refusal.reason }
+  lost = lost_between(@plan.numbers, next.numbers).filter(number => number.slot() != slot)
+  if next != @plan { revise_plan(next, loss_warnings(lost)) }
+  none
 }
 
 pub fn undo_step() {

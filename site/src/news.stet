@@ -2,10 +2,13 @@
 import ./rules/changes { Change }
 import ./rules/effects { Leftover, cuts_of, leftovers_of }
 import ./rules/lists { distinct }
-import ./rules/network { Network, Service }
+import ./rules/network { Service }
+import ./rules/numbers { lost_between }
 import ./rules/plan { Plan }
 import ./rules/survey { ruled_out, services_needing }
-import ./wording { capitalized, caveat, cut_warnings, listed, nouns, separation_title }
+import ./wording {
+  capitalized, caveat, cut_warnings, listed, loss_warnings, nouns, separation_title,
+}
 
 pub fn side_effects(before: Plan, after: Plan) -> List<Text> {
   enforced = after.in_force.filter(separation => before.waiting.has(separation))
@@ -20,10 +23,16 @@ pub fn side_effects(before: Plan, after: Plan) -> List<Text> {
   ].filter_map(line => line)
 }
 
-// A remedy has already shown what it cuts, which for several moves is too long for a notice.
-pub fn warnings(before: Network, changes: [Change], are_cuts_shown: Bool) -> List<Text> {
-  cuts: List<Text> = if are_cuts_shown { [] } else { cut_warnings(cuts_of(before, changes)) }
-  cuts + leftover_warnings(leftovers_of(before, changes))
+// What the changes cut, and the numbers that they lose.
+pub fn costs(before: Plan, changes: [Change]) -> List<Text> {
+  cut_warnings(cuts_of(before.network, changes))
+    + loss_warnings(lost_between(before.numbers, before.numbers_after(changes)))
+}
+
+// A remedy has already shown its costs, which for several moves are too long for a notice.
+pub fn warnings(before: Plan, changes: [Change], are_costs_shown: Bool) -> List<Text> {
+  unseen: List<Text> = if are_costs_shown { [] } else { costs(before, changes) }
+  unseen + leftover_warnings(leftovers_of(before.network, changes))
 }
 
 // A sentence for each device that can still be reached.

@@ -1,4 +1,8 @@
 import test_tabs { BrowserTab, css, open_tab, role, wait }
+import ./page_helpers { copied_sheet, open_plan, open_wired_hotel, shown_warnings }
+import ./rules/helpers { given, subnet_for }
+import ./rules/samples
+import ./rules/separations { Separation }
 
 with test_tabs
 
@@ -6,10 +10,6 @@ fn move(tab: BrowserTab, noun: Str, option: Str) {
   tab.click("Zones")
   tab.click("Zone for {noun}")
   tab.click(role(:option, option))
-}
-
-fn shown_warnings(tab: BrowserTab) -> List<Text> {
-  tab.texts(css("[data-kind=warning]")).map(text => text.replace(" Got it", ""))
 }
 
 test "a move says what it has cut, and the bench blocks that" {
@@ -101,4 +101,29 @@ test "on a phone, a warning has one button, which leaves its words the whole wid
   expect tab.texts(css("[data-kind=warning] button")) == ["Got it"]
   notice = tab.bounding_box(css("[data-kind=warning]"))
   expect tab.bounding_box(css("[data-kind=warning] > span")).width > notice.width - 40.0
+}
+
+test "a move names the numbers that it loses, and one Undo restores them" {
+  tab = open_wired_hotel()
+  before = copied_sheet(tab)
+  move(tab, "the door locks", "Own zone")
+  expect shown_warnings(tab) == [
+    "The door locks lose 10.0.50.10-10.0.50.69. The Building zone loses VLAN 50 and 10.0.50.0/24.",
+  ]
+  expect not copied_sheet(tab).contains("10.0.50.")
+  tab.click("Undo")
+  expect shown_warnings(tab).is_empty() and copied_sheet(tab) == before
+}
+
+test "so does withdrawing the one separation that kept a device on site" {
+  var plan = Plan(samples.blank.plan.network, [Separation { from: :guests, to: :till }])
+  for number in [subnet_for(:own(:till), "10.0.0.0/30"), given(:till, "10.0.0.1")] {
+    expect plan.enter(number) is none
+  }
+
+  tab = open_plan(plan)
+  tab.click("Withdraw: Guests must never reach the till")
+  expect shown_warnings(tab) == ["The till loses 10.0.0.1. The till's own zone loses 10.0.0.0/30."]
+  tab.click("Undo")
+  expect shown_warnings(tab).is_empty() and copied_sheet(tab).contains("ADDRESS till = 10.0.0.1")
 }

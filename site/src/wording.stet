@@ -3,6 +3,7 @@ import ./rules/addresses { private_blocks }
 import ./rules/changes { Change }
 import ./rules/devices { Device }
 import ./rules/effects { Cuts }
+import ./rules/lists { distinct }
 import ./rules/network { Connection }
 import ./rules/numbers { Lan, Number }
 import ./rules/plan { Plan }
@@ -102,4 +103,25 @@ pub fn cut_warnings(cuts: Cuts) -> List<Text> {
   }
 
   sentences
+}
+
+// A sentence for each device and each zone that loses a number, with the devices first.
+pub fn loss_warnings(lost: [Number]) -> List<Text> {
+  ordered = lost.sorted_by(number => (number is not :addresses(_, _), number is :subnet(_, _)))
+  distinct(ordered.map(owner_of)).map(owner => {
+    theirs = ordered.filter(number => owner_of(number) == owner)
+    verb = if theirs[0] is :addresses(device, _) and device.is_plural { "lose" } else { "loses" }
+    "{capitalized(owner)} {verb} {listed(theirs.map(number_title))}."
+  })
+}
+
+pub fn owner_of(number: Number) -> Text {
+  match number {
+    :vlan(lan, _) | :subnet(lan, _) => lan_noun(lan)
+    :addresses(device, _) => device.noun
+  }
+}
+
+pub fn number_title(number: Number) -> Text {
+  if number is :vlan(_, vlan) { "VLAN {vlan}" } else { written(number) }
 }

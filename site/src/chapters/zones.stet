@@ -5,6 +5,7 @@ import ../job
 import ../manual
 import ../rules/devices { Device, Zone }
 import ../rules/survey { devices_in, is_in_use }
+import ./numbering { Numbering }
 
 pub view ZonesChapter() {
   live present = devices_in(job.plan)
@@ -12,13 +13,14 @@ pub view ZonesChapter() {
   <h2>"Wire up the zones"</h2>
   <p class="lead">
     "A zone is one VLAN or switch. The firewall never sees what passes inside it, so sharing a zone "
-    "can complete a route as surely as a service can."
+    "can complete a route as surely as a service can. VLANs and addresses go below."
   </p>
   <ul class="entries">
     for device in Device.all.filter(other => not other.is_outside) {
       <DeviceRow device={device} is_present={@present.has(device)}/>
     }
   </ul>
+  <Numbering/>
 }
 
 view DeviceRow(device: Device, is_present: Bool) {

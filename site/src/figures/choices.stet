@@ -2,12 +2,12 @@
 import icons { Icon }
 import ../job
 import ../manual
+import ../news { costs }
 import ../rules/catalog { alternative_to }
 import ../rules/changes { Change }
-import ../rules/effects { cuts_of }
 import ../rules/network { Service }
 import ../rules/remedies { Draft, Remedy }
-import ../wording { assurance, capitalized, change_order, cut_warnings, listed }
+import ../wording { assurance, capitalized, change_order, listed }
 
 // `preview` is set to the remedy that has the pointer or the focus.
 pub view Remedies(draft: Draft, edit preview: Remedy) {
@@ -53,7 +53,7 @@ view RemedyButton(draft: Draft, remedy: Remedy, outcome: Str, edit preview: Reme
   live goes_further =
     draft.partial_cuts().any(cut => cut.size < remedy.size and cut.all(step => remedy.has(step)))
   live others: List<Text> = if @goes_further { ["another route that isn't drawn"] } else { [] }
-  live warnings = cut_warnings(cuts_of(job.plan.network, draft.changes_for(remedy)))
+  live warnings = costs(job.plan, draft.changes_for(remedy))
 
   <Choice
     icon={
@@ -72,7 +72,7 @@ view RemedyButton(draft: Draft, remedy: Remedy, outcome: Str, edit preview: Reme
     on.blur={@preview = []}
     on.choose={
       @preview = []
-      if not job.apply(draft.changes_for(remedy), are_cuts_shown: true) {
+      if not job.apply(draft.changes_for(remedy), are_costs_shown: true) {
         panic("an offered remedy is never refused")
       }
     }

@@ -1,7 +1,8 @@
 import json
 import test_tabs { BrowserTab, css, open_tab, role }
+import ../page_helpers { copied_sheet, open_plan, open_wired_hotel, shown_warnings }
 import ../rules/helpers { link }
-import ../rules/network { Network }
+import ../rules/network { Network, tcp }
 import ../rules/plan { Plan }
 import ../rules/separations { Separation }
 import ../rules/sites { Site }
@@ -157,4 +158,37 @@ test "a step that cuts one route says what else it cuts" {
     step,
     "This splits the TV screens from guests. {only_fitted} “Casting to the TV” isn't fitted, and will stop working.",
   )
+}
+
+test "a remedy names the numbers that it loses before she picks it, and one Undo restores them" {
+  tab = open_wired_hotel()
+  before = copied_sheet(tab)
+  tab.click("Services")
+  tab.click("Why not? Guest printing")
+  expect tab.count(css(".choice")) == 4
+  expect tab.texts(css(".cuts")).map(text => text.cut_text("working. ").1 else "")
+    == ["The printer loses 10.0.20.5.", "The front desk loses 10.0.20.11."]
+  tab.click("Give the printer its own zone")
+  expect shown_warnings(tab).is_empty() and not copied_sheet(tab).contains("10.0.20.5")
+  expect tab.texts(css("#missing")) == [
+    "MISSING: a VLAN for the printer's own zone; a subnet for the printer's own zone; an address for the printer.",
+  ]
+  tab.click("Undo")
+  expect copied_sheet(tab) == before and tab.count(css("#missing")) == 0
+}
+
+test "a step that gives up a device's last service names its numbers too" {
+  printing = Service {
+    name: "Printing",
+    needs: [tcp(:guests, :printer, 1), tcp(:printer, :till, 1)],
+  }
+
+  services = [printing, link(:guests, :phones), link(:phones, :till)]
+  var plan = Plan(Network { services }, [Separation { from: :guests, to: :till }])
+  expect plan.enter(:vlan(:own(:printer), 7)) is none
+  tab = open_plan(plan)
+  tab.click("Resolve: Guests must never reach the till")
+  expect tab.has_text("Give up “Printing”", "then shows the next route.")
+  expect tab.attribute("Give up “Printing”", "aria-description")
+    == "The printer's own zone loses VLAN 7."
 }

@@ -133,6 +133,10 @@ pub fn still_in_place(
   })
 }
 
+pub fn lost_between(before: [Number], after: [Number]) -> List<Number> {
+  before.filter(number => not after.has(number))
+}
+
 // The zones that these devices are in. The shared ones come first.
 pub fn lans_of(network: Network, devices: [Device]) -> List<Lan> {
   on_site = devices.filter(device => not device.is_outside)

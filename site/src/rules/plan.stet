@@ -45,6 +45,11 @@ pub fn Plan.breach_after(self, changes: [Change]) -> Breach? {
   find_breach(after_changes(@network, changes), @in_force)
 }
 
+// The numbers that would outlast these changes.
+pub fn Plan.numbers_after(self, changes: [Change]) -> List<Number> {
+  still_in_place(@numbers, @network, after_changes(@network, changes), @separations())
+}
+
 // Makes all of the changes, or returns false and makes none. A waiting separation comes into force
 // once they've cut its last route.
 pub fn Plan.apply(edit self, changes: [Change]) -> Bool {
@@ -57,7 +62,7 @@ pub fn Plan.apply(edit self, changes: [Change]) -> Bool {
 
   if @breach_after(changes) is not none { return false }
   var next = Plan(after_changes(copy @network, changes), @separations())
-  next.numbers = still_in_place(@numbers, @network, next.network, @separations())
+  next.numbers = @numbers_after(changes)
   self = next
   true
 }

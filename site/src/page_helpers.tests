@@ -1,0 +1,33 @@
+// Steps that the tests of several chapters take.
+import json
+import test_tabs { BrowserTab, css, open_tab }
+import ./rules/plan { Plan }
+import ./rules/sites { Site }
+
+pub fn open_wired_hotel() -> BrowserTab {
+  tab = open_tab("/")
+  tab.click("Sites")
+  tab.click("Open Harbor View Hotel, as wired")
+  tab
+}
+
+pub fn open_plan(plan: Plan) -> BrowserTab {
+  tab = open_tab("/")
+  tab.store(:local, "site", json.encode(Site { name: "Inn", plan }))
+  tab
+}
+
+pub fn shown_warnings(tab: BrowserTab) -> List<Text> {
+  tab.texts(css("[data-kind=warning] > span"))
+}
+
+pub fn copied_sheet(tab: BrowserTab) -> Text {
+  tab.click("Sheet and bench")
+  tab.click("Copy")
+  tab.copied() else panic("nothing was copied")
+}
+
+pub fn enter(tab: BrowserTab, field: Str, text: Str) {
+  tab.type(field, text)
+  tab.press("enter")
+}

@@ -4,7 +4,7 @@ import widgets/shortcuts
 import widgets/tabs
 import widgets/toasts
 import widgets/tooltips
-import ./bench { ConnectionForm }
+import ./bench { ConnectionForm, Trial }
 import ./chapters/keep_apart { SeparationsChapter }
 import ./chapters/rule_sheet { RuleSheet }
 import ./chapters/services { ServicesChapter }
@@ -24,7 +24,7 @@ const commands = [
 ]
 
 view Page() {
-  var trial = ConnectionForm { from: :guests, to: :printer, port: "631" }
+  var trial = Trial { form: ConnectionForm { from: :guests, to: :printer, port: "631" } }
   var listener = shortcuts.Listener()
 
   <div
@@ -60,15 +60,13 @@ view Page() {
             :separations => <SeparationsChapter/>
             :services => <ServicesChapter/>
             :zones => <ZonesChapter/>
-            :sheet => <Bench form={edit @trial}/>
+            :sheet => <Bench trial={edit @trial}/>
           }
           <NextChapter/>
         </section>
         <section class="figure" id="figure" tabindex="-1" aria-label="Figure">
           if manual.chapter == :sheet {
-            <RuleSheet
-              marked={@trial.connection().map(attempt => job.sheet.deciding_line(attempt).number)}
-            />
+            <RuleSheet marked={@trial.deciding_line(job.sheet)?.number}/>
           } else if manual.subject is :wish(wish) and manual.breach is some(breach) {
             <Conflict key={wish} wish={wish} breach={breach}/>
           } else {

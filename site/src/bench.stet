@@ -1,8 +1,12 @@
 // The connection that's on the bench. Its verdict is read off the same rules that the sheet shows.
+import ./entry { Refusal, typo_reason }
 import ./notation { Line, lines_of }
+import ./rules/addresses { Address, read_address }
 import ./rules/devices { Device }
+import ./rules/ends { Logged, whose }
 import ./rules/lists { distinct }
 import ./rules/network { Connection, PortNumber, Protocol, Service, tcp }
+import ./rules/numbers { Number }
 import ./rules/plan { Plan }
 import ./rules/sheet { Rule, first_match, is_chosen, write_sheet }
 
@@ -17,9 +21,10 @@ pub fn ConnectionForm.connection(self) -> Connection? {
   }
 
   if @from == @to { return none }
-  port = try PortNumber.of(try @port.trim().to_int())
-  Connection { from: @from, to: @to, protocol: @protocol, port }
+  Connection { from: @from, to: @to, protocol: @protocol, port: try @port_number() }
 }
+
+fn ConnectionForm.port_number(self) -> PortNumber? { PortNumber.of(try @port.trim().to_int()) }
 
 pub fn ConnectionForm.exception(self, name: Str) -> Service? {
   claim (result is none) == (@connection() is none)
@@ -32,7 +37,34 @@ pub fn ConnectionForm.exception(self, name: Str) -> Service? {
 
 // What to say when there's no connection.
 pub fn ConnectionForm.problem(self) -> Text {
-  if @from == @to { "Choose two different devices." } else { "Enter a port from 1 to 65535." }
+  if @from == @to { "Choose two different devices." } else { bad_port }
+}
+
+const bad_port = "Enter a port from 1 to 65535."
+
+// All that's on the bench. The two ways to give its ends share the protocol and the port.
+pub data Trial { form: ConnectionForm, is_by_address: Bool = false, from: Text = "", to: Text = "" }
+
+pub fn Trial.logged(self) -> Logged fails Refusal {
+  if @from.is_blank() or @to.is_blank() { fail Refusal { reason: "Enter two addresses, as from a log." } }
+  (from, to) = (address_in(@from), address_in(@to))
+  if from == to { fail Refusal { reason: "Enter two different addresses." } }
+  port = @form.port_number() else fail Refusal { reason: bad_port }
+  Logged { from, to, protocol: @form.protocol, port }
+}
+
+pub fn Trial.problem(self) -> Text? {
+  _ = @logged() catch refusal { return refusal.reason }
+  none
+}
+
+fn address_in(text: Str) -> Address fails Refusal {
+  read_address(text) catch typo { fail Refusal { reason: typo_reason(text, typo) } }
+}
+
+pub fn Trial.deciding_line(self, sheet: Sheet) -> Line? {
+  if not @is_by_address { return sheet.deciding_line(try @form.connection()) }
+  sheet.line_for_logged(@logged() catch _ { return none })
 }
 
 pub fn form_for(attempt: Connection) -> ConnectionForm {
@@ -47,15 +79,23 @@ pub fn form_for(attempt: Connection) -> ConnectionForm {
 }
 
 // The rules that the bench searches, and the line that's shown for each.
-pub type Sheet { rules: List<Rule>, pub readonly lines: List<Line> }
+pub type Sheet { rules: List<Rule>, pub readonly lines: List<Line>, numbers: List<Number> }
   claim @lines.size == @rules.size and @rules.has(:block_the_rest)
 
-pub fn Sheet.new(plan: Plan) -> Sheet { Sheet { rules: write_sheet(plan), lines: lines_of(plan) } }
+pub fn Sheet.new(plan: Plan) -> Sheet { Sheet { rules: write_sheet(plan), lines: lines_of(plan), numbers: plan.numbers } }
 
 pub fn Sheet.deciding_line(self, attempt: Connection) -> Line {
   claim never panics
 
   @lines[first_match(@rules, attempt) else panic("the last rule matches everything")]
+}
+
+pub fn Sheet.line_for_logged(self, logged: Logged) -> Line {
+  claim never panics
+
+  (from, to) = (whose(@numbers, logged.from), whose(@numbers, logged.to))
+  at = @rules.find_where(rule => rule.matches_ends(from, to, logged.protocol, logged.port))
+  @lines[at else panic("the last rule matches everything")]
 }
 
 // The bench shows the line that she'd stop at if she read the sheet's words from the top, and that

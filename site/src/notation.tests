@@ -1,6 +1,8 @@
 import unicode
 import ./bench { Sheet }
 import ./sheet_reader { Reader, word_for }
+import ./rules/addresses { Address, private_blocks }
+import ./rules/ends { Logged }
 import ./rules/helpers { Builder, Pick, device, given, model_hops, network_of, ports, subnet_for }
 import ./rules/catalog
 import ./rules/lists { distinct }
@@ -253,4 +255,51 @@ test "the sheet gives every number, and numbers change no verdict by name" (seed
   expect reader.vlans.size + reader.addresses.count((_, blocks) => not blocks.is_empty())
     == plan.numbers.size
   expect_agreement(plan, builder.cast[..2], ports)
+}
+
+// The addresses at each end of every block on the sheet, and those just beyond.
+fn edges_of(plan: Plan) -> List<Address> {
+  var blocks = copy private_blocks
+  for number in plan.numbers {
+    if number is :subnet(_, subnet) { blocks.push(subnet) }
+    if number is :addresses(_, theirs) { blocks += theirs }
+  }
+
+  distinct(blocks.flat_map(block => [block.first - 1, block.first, block.last, block.last + 1]))
+}
+
+fn expect_agreement_by_address(plan: Plan, sources: [Address], tried_ports: [PortNumber]) {
+  (reader, sheet) = (Reader(sheet_text("Test", plan).lines()), Sheet(plan))
+  for to in edges_of(plan) {
+    for from in sources {
+      for port in tried_ports {
+        logged = Logged { from, to, protocol: Protocol.all[to % 2], port }
+        line = sheet.line_for_logged(logged)
+        expect reader.follow_logged(logged) == some((line.number, line.is_allowed))
+      }
+    }
+  }
+}
+
+test "by address, the text and the bench agree at the edge of every block" (seed: Int, pick: u8) {
+  var builder = Builder(seed)
+  plan = builder.numbered_plan()
+  edges = edges_of(plan)
+  expect_agreement_by_address(plan, [edges[pick % edges.size]], [443])
+}
+
+test "they agree between every two edges of the wired hotel, with a port open to the internet" {
+  var plan = copy samples.wired_hotel.plan
+  expect plan.apply([
+    :move(:screens, :own),
+    :fit(Service { name: "Signs", needs: [tcp(:internet, :screens, 443)] }),
+  ])
+  for number in [
+    subnet_for(:own(:screens), "172.16.0.0/29"),
+    given(:screens, "172.16.0.2-172.16.0.3"),
+  ] {
+    expect plan.enter(number) is none
+  }
+
+  expect_agreement_by_address(plan, edges_of(plan), [443, 53])
 }

@@ -1,5 +1,6 @@
 // Follows a rule sheet as someone at the firewall would, from its text alone.
 import ./rules/devices { Device }
+import ./rules/ends { Logged }
 import ./rules/network { Connection }
 
 data WrittenRule { number: Int, is_allowed: Bool, from: Text, to: Text, traffic: Text }
@@ -55,8 +56,15 @@ fn without_commas(words: [Str]) -> List<Text> { words.map(word => word.replace("
 
 // Returns the deciding rule's number, and whether that rule allows the connection.
 pub fn Reader.follow(self, attempt: Connection) -> (Int, Bool)? {
-  (sources, destinations) = (@words_for(attempt.from), @words_for(attempt.to))
-  traffic: List<Text> = ["any", "{attempt.protocol.name}/{attempt.port}"]
+  @first_rule(@words_for(attempt.from), @words_for(attempt.to), "{attempt.protocol.name}/{attempt.port}")
+}
+
+pub fn Reader.follow_logged(self, logged: Logged) -> (Int, Bool)? {
+  @first_rule(@words_at(logged.from), @words_at(logged.to), "{logged.protocol.name}/{logged.port}")
+}
+
+fn Reader.first_rule(self, sources: [Text], destinations: [Text], port: Str) -> (Int, Bool)? {
+  traffic: List<Text> = ["any", port]
   @rules
     .first_where(
       rule => sources.has(rule.from) and destinations.has(rule.to) and traffic.has(rule.traffic)
@@ -75,5 +83,38 @@ fn Reader.words_for(self, end: Device) -> List<Text> {
 
   words
 }
+
+// This goes by the NET, ADDRESS and OUTSIDE lines, and has its own arithmetic.
+fn Reader.words_at(self, address: Int) -> List<Text> {
+  var words: List<Text> = ["any"]
+  for name, blocks in @addresses {
+    if blocks.any(block => includes(block, address)) { words.push(name) }
+  }
+
+  if not @not_outside.any(block => includes(block, address)) {
+    if not words.any(name => @not_internet.has(name)) { words.push("internet") }
+    words += @words_for_outside
+  }
+
+  words
+}
+
+fn includes(block: Str, address: Int) -> Bool {
+  if block.cut('/') is (start, some(bits)) {
+    size = Int(2).pow(32 - whole(bits))
+    return address / size == value_of(start) / size
+  }
+
+  (first, last) = block.cut('-')
+  value_of(first) <= address <= value_of(last else first)
+}
+
+fn value_of(dotted: Str) -> Int {
+  var value = 0
+  for part in dotted.split('.') { value = 256 * value + whole(part) }
+  value
+}
+
+fn whole(digits: Str) -> Int { digits.to_int() else panic("the sheet has a bad number") }
 
 pub fn word_for(device: Device) -> Text { device.label.lower_ascii().replace(" ", "-") }

@@ -22,12 +22,16 @@ pub view ConnectionFields(edit form: ConnectionForm) {
   <div class="pair">
     <DeviceField label="From" device={edit @form.from}/>
     <DeviceField label="To" device={edit @form.to}/>
-    <label>
-      "Protocol"
-      <select value={edit @form.protocol}>
-        for protocol in Protocol.all { <option value={protocol.name}>{protocol.name}</option> }
-      </select>
-    </label>
-    <label>"Port" <input inputmode="numeric" autocomplete="off" value={edit @form.port}/></label>
+    <TrafficFields form={edit @form}/>
   </div>
+}
+
+pub view TrafficFields(edit form: ConnectionForm) {
+  <label>
+    "Protocol"
+    <select value={edit @form.protocol}>
+      for protocol in Protocol.all { <option value={protocol.name}>{protocol.name}</option> }
+    </select>
+  </label>
+  <label>"Port" <input inputmode="numeric" autocomplete="off" value={edit @form.port}/></label>
 }

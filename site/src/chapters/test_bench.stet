@@ -1,25 +1,56 @@
 // Chapter 4's left-hand page, where connections are tried against the sheet.
-import ../bench { ConnectionForm, form_for, sample_connections }
+import icons { Icon }
+import ../bench { Trial, form_for, sample_connections }
 import ../drawing/illustration { Thumbnail }
 import ../job
 import ../manual
-import ../rules/network { Connection }
+import ../notation { Line }
+import ../rules/addresses { dotted }
+import ../rules/ends { End, whose }
 import ../rules/routes { find_route }
 import ../rules/separations { Separation }
-import ../wording { connection_title }
-import ./controls { ConnectionFields }
+import ../wording { connection_title, lan_noun }
+import ./controls { ConnectionFields, TrafficFields }
 
-pub view Bench(edit form: ConnectionForm) {
+pub view Bench(edit trial: Trial) {
   live suggestions = sample_connections(job.plan)
 
   <h2>"Try it on the bench"</h2>
   <div class="box">
-    <ConnectionFields form={edit @form}/>
+    <div class="segmented" role="group" aria-label="Give the ends">
+      for is_by_address in [false, true] {
+        <button
+          aria-pressed={@trial.is_by_address == is_by_address}
+          on.click={@trial.is_by_address = is_by_address}
+        >
+          if is_by_address { "By address" } else { "By name" }
+        </button>
+      }
+    </div>
+    if @trial.is_by_address {
+      <div class="pair">
+        <label>
+          "From address" <input autocomplete="off" spellcheck="false" value={edit @trial.from}/>
+        </label>
+        <label>
+          "To address" <input autocomplete="off" spellcheck="false" value={edit @trial.to}/>
+        </label>
+        <TrafficFields form={edit @trial.form}/>
+      </div>
+    } else {
+      <ConnectionFields form={edit @trial.form}/>
+    }
     <div class="reading" id="reading" role="status">
-      if @form.connection() is some(attempt) {
-        <Reading attempt={attempt}/>
+      if @trial.is_by_address {
+        <LoggedReading trial={@trial}/>
+      } else if @trial.form.connection() is some(attempt) {
+        <Reading
+          from={:known(attempt.from)}
+          to={:known(attempt.to)}
+          line={job.sheet.deciding_line(attempt)}
+        />
       } else {
-        <p>{@form.problem()}</p>
+        <p>{@trial.form.problem()}</p>
       }
     </div>
   </div>
@@ -27,8 +58,11 @@ pub view Bench(edit form: ConnectionForm) {
   <ul class="entries">
     for attempt in @suggestions key connection_title(attempt) {
       line = job.sheet.deciding_line(attempt)
-      <li class.shown={@form.connection() == attempt}>
-        <button class="plain sample" on.click={@form = form_for(attempt)}>
+      <li class.shown={not @trial.is_by_address and @trial.form.connection() == attempt}>
+        <button
+          class="plain sample"
+          on.click={@trial = Trial { ..@trial, form: form_for(attempt), is_by_address: false }}
+        >
           <span>"{connection_title(attempt)} "</span>
           <b class.allow={line.is_allowed}>"{line.verdict} {line.number}"</b>
         </button>
@@ -37,25 +71,53 @@ pub view Bench(edit form: ConnectionForm) {
   </ul>
 }
 
-view Reading(attempt: Connection) {
-  live line = job.sheet.deciding_line(attempt)
+view LoggedReading(trial: Trial) {
+  if trial.problem() is some(reason) { <p>{reason}</p> }
 
-  <div class="rig" class.allow={@line.is_allowed}>
-    <Thumbnail device={attempt.from} size={76}/>
+  logged = trial.logged() catch _ { return }
+  (from, to) = (whose(job.plan.numbers, logged.from), whose(job.plan.numbers, logged.to))
+
+  <p class="whose">"From {dotted(logged.from)}: "<strong>{end_noun(from)}</strong></p>
+  <p class="whose">"To {dotted(logged.to)}: "<strong>{end_noun(to)}</strong></p>
+  <Reading from={from} to={to} line={job.sheet.line_for_logged(logged)}/>
+}
+
+fn end_noun(end: End) -> Text {
+  match end {
+    :known(device) => device.noun
+    :stranger(lan) => "a stranger in {lan_noun(lan)}"
+    :unknown => "unknown"
+  }
+}
+
+view Reading(from: End, to: End, line: Line) {
+  <div class="rig" class.allow={line.is_allowed}>
+    <EndPicture end={from}/>
     <i></i>
     <strong class="stamp">
-      if @line.is_allowed { "Allowed" } else { "Blocked" }
+      if line.is_allowed { "Allowed" } else { "Blocked" }
     </strong>
     <i class="onward"></i>
-    <Thumbnail device={attempt.to} size={76}/>
+    <EndPicture end={to}/>
   </div>
-  <p id="deciding-rule"><strong>"Rule {@line.number}."</strong>" {@line.note}"</p>
-  if attempt.from.is_outside and attempt.to.is_outside {
+  <p id="deciding-rule"><strong>"Rule {line.number}."</strong>" {line.note}"</p>
+
+  (:known(source), :known(target)) = (from, to) else return
+
+  if source.is_outside and target.is_outside {
     <p class="muted">
       "Both ends are outside, so this only applies if it's sent through the site."
     </p>
-  } else if not @line.is_allowed {
-    <OtherWays apart={Separation { from: attempt.from, to: attempt.to }}/>
+  } else if not line.is_allowed {
+    <OtherWays apart={Separation { from: source, to: target }}/>
+  }
+}
+
+view EndPicture(end: End) {
+  if end is :known(device) {
+    <Thumbnail device={device} size={76}/>
+  } else {
+    <span class="nameless"><Icon name={icons.circle_question_mark}/></span>
   }
 }
 

@@ -1,8 +1,9 @@
 // The rule sheet, which is read from the top: the first rule that matches a connection decides it.
 import ./devices { Device, Zone }
+import ./ends { End }
 import ./lists { distinct }
-import ./network { Connection, Network, Service }
-import ./numbers { number_in }
+import ./network { Connection, Network, PortNumber, Protocol, Service }
+import ./numbers { Lan, number_in }
 import ./plan { Plan }
 import ./routes { is_route }
 import ./separations { Separation }
@@ -22,6 +23,24 @@ pub fn Rule.matches(self, attempt: Connection) -> Bool {
     :allow_alone(device) => attempt.from == device and attempt.to == device
     :block_the_rest => true
   }
+}
+
+// A stranger is matched only by its zone's name and `any`, and an unknown end only by `any`.
+pub fn Rule.matches_ends(self, from: End, to: End, protocol: Protocol, port: PortNumber) -> Bool {
+  if (from, to) is (:known(source), :known(target)) {
+    return @matches(Connection { from: source, to: target, protocol, port })
+  }
+
+  match self {
+    :keep_apart(_) | :allow(_) => false
+    :allow_within(zone, members) => is_in(from, :shared(zone), members) and is_in(to, :shared(zone), members)
+    :allow_alone(device) => is_in(from, :own(device), [device]) and is_in(to, :own(device), [device])
+    :block_the_rest => true
+  }
+}
+
+fn is_in(end: End, lan: Lan, members: [Device]) -> Bool {
+  end == :stranger(lan) or (end is :known(device) and members.has(device))
 }
 
 pub fn Rule.allows(self) -> Bool { self is :allow(_) | :allow_within(_, _) | :allow_alone(_) }

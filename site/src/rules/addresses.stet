@@ -8,15 +8,19 @@ pub type Block {
   pub readonly first: Address,
   pub readonly last: Address,
   pub readonly prefix: Int?,
-}
-  claim @first <= @last
+} where first <= last
 
 // Why some text isn't what was asked for.
 pub type Typo = not_an_address | leading_zeros | backward | bad_prefix | not_first(Block) | reserved
 
 pub fn Block.holds(self, address: Address) -> Bool { @first <= address <= @last }
 
-pub fn Block.overlaps(self, other: Block) -> Bool { @first <= other.last and other.first <= @last }
+pub fn Block.overlaps(self, other: Block) -> Bool {
+  claim if result { @holds(max(@first, other.first)) and other.holds(max(@first, other.first)) }
+  claim every address: Address { if @holds(address) and other.holds(address) { result } }
+
+  @first <= other.last and other.first <= @last
+}
 
 pub const private_blocks: List<Block> = [
   Block { first: 0x0a00_0000, last: 0x0aff_ffff, prefix: 8 },   // 10.0.0.0/8
@@ -35,10 +39,16 @@ const reserved_blocks: List<Block> = [
 pub fn is_private(address: Address) -> Bool { private_blocks.any(block => block.holds(address)) }
 
 pub fn Block.is_all_private(self) -> Bool {
+  claim every address: Address { if result and @holds(address) { is_private(address) } }
+
   private_blocks.any(block => block.holds(@first) and block.holds(@last))
 }
 
-pub fn Block.has_any_private(self) -> Bool { private_blocks.any(block => @overlaps(block)) }
+pub fn Block.has_any_private(self) -> Bool {
+  claim every address: Address { if @holds(address) and is_private(address) { result } }
+
+  private_blocks.any(block => @overlaps(block))
+}
 
 pub fn dotted(address: Address) -> Text { "{Addr.v4(address)}" }
 

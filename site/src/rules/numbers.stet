@@ -4,6 +4,7 @@ import ./devices { Device, Zone }
 import ./lists { distinct, has_repeats }
 import ./network { Network }
 import ./separations { Separation, is_named_in }
+import ./soundness { are_sound, collide, has_place, is_well_formed, may_enter, outlasts }
 
 // One zone as a firewall sees it. `Zone.own` isn't one, since it gives each device another.
 pub type Lan = shared(Zone) | own(Device)
@@ -38,6 +39,8 @@ fn is_on_site(network: Network, separations: [Separation], device: Device) -> Bo
 
 // Whether the site has a place for this number. A named party always has one.
 pub fn Slot.exists_in(self, network: Network, separations: [Separation]) -> Bool {
+  claim result == has_place(self, network, separations)
+
   match self {
     :vlan(lan) | :subnet(lan) => Device.all.any(
       device => lan_of(network, device) == lan and is_on_site(network, separations, device)
@@ -69,6 +72,17 @@ pub fn flaw_in(
   network: Network,
   separations: [Separation],
 ) -> Flaw? {
+  claim if numbers.all_distinct(it => it.slot()) {
+    (result is none) == may_enter(number, numbers, network, separations)
+  }
+
+  claim if result is some(:clash(rivals)) {
+    every other: Number {
+      rivals.has(other)
+        == (numbers.has(other) and other.slot() != number.slot() and collide(number, other))
+    }
+  }
+
   if not number.slot().exists_in(network, separations) { return Flaw.no_place }
   if misfit(number, numbers, network) is some(flaw) { return flaw }
   rivals = numbers.filter(other => other.slot() != number.slot() and number.clashes_with(other))
@@ -76,6 +90,12 @@ pub fn flaw_in(
 }
 
 fn misfit(number: Number, numbers: [Number], network: Network) -> Flaw? {
+  claim if numbers.all_distinct(it => it.slot()) {
+    (result is none) == is_well_formed(number, numbers, network)
+  }
+
+  claim result is not some(:clash(_))
+
   match number {
     :vlan(_, _) => none
     :subnet(_, subnet) => {
@@ -101,6 +121,8 @@ fn misfit(number: Number, numbers: [Number], network: Network) -> Flaw? {
 }
 
 fn Number.clashes_with(self, other: Number) -> Bool {
+  claim result == collide(self, other)
+
   match (self, other) {
     (:vlan(_, mine), :vlan(_, theirs)) => mine == theirs
     (:subnet(_, mine), :subnet(_, theirs)) => mine.overlaps(theirs)
@@ -111,12 +133,26 @@ fn Number.clashes_with(self, other: Number) -> Bool {
 }
 
 pub fn are_flawless(numbers: [Number], network: Network, separations: [Separation]) -> Bool {
+  claim result == are_sound(numbers, network, separations)
+
   not has_repeats(numbers.map(number => number.slot()))
     and numbers.all(number => flaw_in(number, numbers, network, separations) is none)
 }
 
 // Leaves out the addresses of each device that no longer fits its zone's subnet.
 pub fn still_fitting(numbers: [Number], network: Network) -> List<Number> {
+  proved require numbers.all_distinct(it => it.slot())
+  proved require every number in numbers {
+    if number is :subnet(_, _) { is_well_formed(number, numbers, network) }
+  }
+
+  claim result.all_distinct(it => it.slot())
+  claim every number: Number {
+    result.has(number) == (numbers.has(number) and is_well_formed(number, numbers, network))
+  }
+
+  claim every number in result { is_well_formed(number, result, network) }
+
   numbers.filter(number => misfit(number, numbers, network) is none)
 }
 
@@ -127,6 +163,11 @@ pub fn still_in_place(
   after: Network,
   separations: [Separation],
 ) -> List<Number> {
+  claim if numbers.all_distinct(it => it.slot()) { result.all_distinct(it => it.slot()) }
+  claim every number: Number {
+    result.has(number) == (numbers.has(number) and outlasts(number, before, after, separations))
+  }
+
   numbers.filter(number => {
     has_moved = number is :addresses(device, _) and lan_of(before, device) != lan_of(after, device)
     not has_moved and number.slot().exists_in(after, separations)
@@ -134,11 +175,17 @@ pub fn still_in_place(
 }
 
 pub fn lost_between(before: [Number], after: [Number]) -> List<Number> {
+  claim every number: Number {
+    result.has(number) == (before.has(number) and not after.has(number))
+  }
+
   before.filter(number => not after.has(number))
 }
 
 // The zones that these devices are in. The shared ones come first.
 pub fn lans_of(network: Network, devices: [Device]) -> List<Lan> {
   on_site = devices.filter(device => not device.is_outside)
-  distinct(on_site.sorted_by(device => Int(network.zone_of(device))).map(device => lan_of(network, device)))
+  distinct(
+    on_site.sorted_by(device => Int(network.zone_of(device))).map(device => lan_of(network, device))
+  )
 }

@@ -5,6 +5,10 @@ import ./network { Network }
 import ./numbers { Flaw, Number, Slot, are_flawless, flaw_in, still_fitting, still_in_place }
 import ./routes { is_route }
 import ./separations { Breach, Separation, find_breach, keeps, keeps_all }
+import ./soundness {
+  are_sound, a_sound_number_meets_no_other, those_that_fit_are_sound, is_well_formed, may_enter,
+  outlasts,
+}
 
 // Other files can't write these fields, so no handler can make a plan that breaks the claims.
 pub type Plan {
@@ -17,6 +21,7 @@ pub type Plan {
   claim keeps_all(@network, @in_force)
   // A separation waits only for as long as some route breaks it.
   claim every separation in @waiting { not keeps(@network, separation) }
+  claim are_sound(@numbers, @network, @in_force + @waiting)
 
 // Puts in force the separations that the network keeps, and leaves the others waiting.
 pub fn Plan.new(take network: Network, separations: [Separation]) -> Plan {
@@ -47,6 +52,12 @@ pub fn Plan.breach_after(self, changes: [Change]) -> Breach? {
 
 // The numbers that would outlast these changes.
 pub fn Plan.numbers_after(self, changes: [Change]) -> List<Number> {
+  spec after = after_changes(@network, changes)
+  claim every number: Number {
+    result.has(number)
+      == (@numbers.has(number) and outlasts(number, @network, after, @in_force + @waiting))
+  }
+
   still_in_place(@numbers, @network, after_changes(@network, changes), @separations())
 }
 
@@ -59,6 +70,7 @@ pub fn Plan.apply(edit self, changes: [Change]) -> Bool {
   claim every separation in old @in_force { @in_force.has(separation) }
   claim every separation: Separation { @has(separation) == (old self).has(separation) }
   claim if (old self).is_loadable() { @is_loadable() }
+  claim if result { identical(@numbers, (old self).numbers_after(changes)) }
 
   if @breach_after(changes) is not none { return false }
   var next = Plan(after_changes(copy @network, changes), @separations())
@@ -70,6 +82,7 @@ pub fn Plan.apply(edit self, changes: [Change]) -> Bool {
 // Nothing is given up for a new separation. If the network breaks it, it waits.
 pub fn Plan.declare(edit self, separation: Separation) {
   claim identical(@network, old @network)
+  claim identical(@numbers, old @numbers)
   claim @in_force.has(separation) == keeps(@network, separation)
   claim if (old self).is_loadable() and separation.from != separation.to { @is_loadable() }
   claim every other: Separation {
@@ -87,6 +100,11 @@ pub fn Plan.withdraw(edit self, separation: Separation) {
     @has(other) == ((old self).has(other) and other != separation)
   }
 
+  claim every number: Number {
+    @numbers.has(number)
+      == ((old @numbers).has(number) and outlasts(number, @network, @network, @in_force + @waiting))
+  }
+
   // A device that only this separation named leaves the site with it.
   remaining = @separations().filter(other => other != separation)
   @numbers = still_in_place(@numbers, @network, @network, remaining)
@@ -96,15 +114,37 @@ pub fn Plan.withdraw(edit self, separation: Separation) {
 
 // Puts a number in its slot, or returns why not and changes nothing.
 pub fn Plan.enter(edit self, number: Number) -> Flaw? {
+  claim (result is none) == may_enter(number, old @numbers, @network, @in_force + @waiting)
+  claim if result is none { @numbers.has(number) } else { identical(self, old self) }
+  claim if result is none { @differs_only_in(number.slot(), old self) }
+
   if flaw_in(number, @numbers, @network, @separations()) is some(flaw) { return flaw }
   if @numbers.has(number) { return none }
-  others = @numbers.filter(other => other.slot() != number.slot())
-  @numbers = still_fitting(others + [number], @network)
+  spec separations = @in_force + @waiting
+  kept = @numbers.filter(other => other.slot() != number.slot()) + [number]
+  proof a_sound_number_meets_no_other(@numbers, number, kept, @network, separations)
+  @numbers = still_fitting(kept, @network)
+  proof those_that_fit_are_sound(kept, @numbers, @network, separations)
   none
 }
 
 pub fn Plan.clear(edit self, slot: Slot) {
+  claim every number in @numbers { number.slot() != slot }
+  claim @differs_only_in(slot, old self)
+
   @numbers = still_fitting(@numbers.filter(other => other.slot() != slot), @network)
+}
+
+// Nothing else has changed, except that a device which no longer fits has lost its addresses.
+pub spec fn Plan.differs_only_in(self, slot: Slot, before: Plan) -> Bool {
+  identical(@network, before.network)
+    and identical(@in_force, before.in_force)
+    and identical(@waiting, before.waiting)
+    and (every number: Number {
+      number.slot() == slot
+        or @numbers.has(number)
+          == (before.numbers.has(number) and is_well_formed(number, @numbers, @network))
+    })
 }
 
 // What's saved doesn't say which separations are in force. Loading works that out again, so a file

@@ -1,6 +1,6 @@
 // The connection that's on the bench. Its verdict is read off the same rules that the sheet shows.
 import ./entry { Refusal, typo_reason }
-import ./notation { Line, lines_of }
+import ./notation { Line, a_line_catches_just_what_its_rule_matches, lines_of }
 import ./rules/addresses { Address, read_address }
 import ./rules/devices { Device }
 import ./rules/ends { Logged, whose }
@@ -8,7 +8,8 @@ import ./rules/lists { distinct }
 import ./rules/network { Connection, PortNumber, Protocol, Service, tcp }
 import ./rules/numbers { Number }
 import ./rules/plan { Plan }
-import ./rules/sheet { Rule, first_match, is_chosen, write_sheet }
+import ./rules/sheet { Rule, first_match, is_chosen, stays_in_own_zone, write_sheet }
+import ./rules/soundness { is_given }
 
 // The port is kept as it was typed, so that a half-typed one has no verdict and not a stale one.
 pub data ConnectionForm { from: Device, to: Device, protocol: Protocol = :tcp, port: Text }
@@ -46,7 +47,10 @@ const bad_port = "Enter a port from 1 to 65535."
 pub data Trial { form: ConnectionForm, is_by_address: Bool = false, from: Text = "", to: Text = "" }
 
 pub fn Trial.logged(self) -> Logged fails Refusal {
-  if @from.is_blank() or @to.is_blank() { fail Refusal { reason: "Enter two addresses, as from a log." } }
+  if @from.is_blank() or @to.is_blank() {
+    fail Refusal { reason: "Enter two addresses, as from a log." }
+  }
+
   (from, to) = (address_in(@from), address_in(@to))
   if from == to { fail Refusal { reason: "Enter two different addresses." } }
   port = @form.port_number() else fail Refusal { reason: bad_port }
@@ -82,7 +86,9 @@ pub fn form_for(attempt: Connection) -> ConnectionForm {
 pub type Sheet { rules: List<Rule>, pub readonly lines: List<Line>, numbers: List<Number> }
   claim @lines.size == @rules.size and @rules.has(:block_the_rest)
 
-pub fn Sheet.new(plan: Plan) -> Sheet { Sheet { rules: write_sheet(plan), lines: lines_of(plan), numbers: plan.numbers } }
+pub fn Sheet.new(plan: Plan) -> Sheet {
+  Sheet { rules: write_sheet(plan), lines: lines_of(plan), numbers: plan.numbers }
+}
 
 pub fn Sheet.deciding_line(self, attempt: Connection) -> Line {
   claim never panics
@@ -105,8 +111,38 @@ pub proof fn the_bench_agrees_with_the_sheet(plan: Plan, attempt: Connection) {
   spec shown = sheet.deciding_line(attempt)
   claim sheet.lines.get(shown.number - 1) == shown and shown.speaks_of(plan.network, attempt)
   claim every i in 0..shown.number - 1 { not sheet.lines[i].speaks_of(plan.network, attempt) }
-  claim shown.is_allowed == is_chosen(plan.network, attempt)
+  claim shown.is_allowed == (is_chosen(plan.network, attempt) or stays_in_own_zone(plan, attempt))
   claim shown.verdict == if shown.is_allowed { "ALLOW" } else { "BLOCK" }
+}
+
+// For two addresses, it shows the line that a firewall would stop at.
+pub proof fn the_bench_agrees_with_a_firewall(plan: Plan, logged: Logged) {
+  spec sheet = Sheet(plan)
+  spec shown = sheet.line_for_logged(logged)
+  claim sheet.lines.get(shown.number - 1) == shown and shown.catches(plan.numbers, logged)
+  claim every i in 0..shown.number - 1 { not sheet.lines[i].catches(plan.numbers, logged) }
+  claim shown.verdict == if shown.is_allowed { "ALLOW" } else { "BLOCK" }
+
+  (from, to) = (whose(plan.numbers, logged.from), whose(plan.numbers, logged.to))
+  prove every i in 0..sheet.rules.size {
+    sheet.lines[i].catches(plan.numbers, logged)
+      == sheet.rules[i].matches_ends(from, to, logged.protocol, logged.port)
+  } by {
+    a_line_catches_just_what_its_rule_matches(plan, sheet.lines[i], sheet.rules[i], logged)
+  }
+}
+
+pub proof fn addresses_get_the_answer_that_names_get(
+  plan: Plan,
+  logged: Logged,
+  attempt: Connection,
+) {
+  require is_given(plan.numbers, attempt.from, logged.from)
+    and is_given(plan.numbers, attempt.to, logged.to)
+  require logged.protocol == attempt.protocol and logged.port == attempt.port
+  claim whose(plan.numbers, logged.from) == :known(attempt.from)
+    and whose(plan.numbers, logged.to) == :known(attempt.to)
+  claim Sheet(plan).line_for_logged(logged) == Sheet(plan).deciding_line(attempt)
 }
 
 // A spread of things worth trying: what's forbidden, some of what's fitted, and near misses.

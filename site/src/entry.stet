@@ -31,7 +31,10 @@ fn read_number(slot: Slot, typed: Str) -> Number fails Refusal {
 const bad_vlan = Refusal { reason: "A VLAN is a whole number from 1 to 4094." }
 
 fn block_in(text: Str) -> Block fails Refusal {
-  if text.is_blank() { fail Refusal { reason: "A comma needs an entry on each side." } }
+  if text.is_blank() {
+    fail Refusal { reason: "A comma needs an entry on each side." }
+  }
+
   read_block(text) catch typo { fail Refusal { reason: typo_reason(text, typo) } }
 }
 
@@ -52,14 +55,14 @@ fn flaw_reason(flaw: Flaw) -> Text {
   match flaw {
     :no_place => "That's no longer on the site."
     :not_a_subnet => "A zone takes a subnet from /8 to /30, such as 10.0.20.0/24."
-    :not_private => "A zone's subnet has to be private. The private blocks are {listed(private_subnets())}."
+    :not_private =>
+      "A zone's subnet has to be private. The private blocks are {listed(private_subnets())}."
     :not_one_range => "A device takes one address, or one range written first-last."
     :no_subnet(lan) => "Give {lan_noun(lan)} a subnet first."
-    :not_inside(lan, subnet) =>
-      "{capitalized(lan_noun(lan))} is {subnet}, so its devices go from {dotted(subnet.first + 1)} to {dotted(subnet.last - 1)}."
+    :not_inside(lan, subnet) => "{capitalized(lan_noun(lan))} is {subnet}, so its devices go from {dotted(subnet.first + 1)} to {dotted(subnet.last - 1)}."
     :no_addresses => "Enter at least one address."
-    :private(block) => "{block} is or includes a private address, which an outside party can't have."
-    :clash(rivals) =>
-      "That clashes with {listed(rivals.map(rival => "{owner_of(rival)} ({number_title(rival)})"))}."
+    :private(block) =>
+      "{block} is or includes a private address, which an outside party can't have."
+    :clash(rivals) => "That clashes with {listed(rivals.map(rival => "{owner_of(rival)} ({number_title(rival)})"))}."
   }
 }

@@ -74,7 +74,8 @@ task show_warning {
 
 // After an Undo or any other change, the bench might no longer agree with it.
 task forget_warning {
-  run while @warning is some(given) and (given.network != @plan.network or given.numbers != @plan.numbers)
+  run while @warning is some(given)
+    and (given.network != @plan.network or given.numbers != @plan.numbers)
 
   @warning = none
 }

@@ -56,7 +56,11 @@ fn without_commas(words: [Str]) -> List<Text> { words.map(word => word.replace("
 
 // Returns the deciding rule's number, and whether that rule allows the connection.
 pub fn Reader.follow(self, attempt: Connection) -> (Int, Bool)? {
-  @first_rule(@words_for(attempt.from), @words_for(attempt.to), "{attempt.protocol.name}/{attempt.port}")
+  @first_rule(
+    @words_for(attempt.from),
+    @words_for(attempt.to),
+    "{attempt.protocol.name}/{attempt.port}",
+  )
 }
 
 pub fn Reader.follow_logged(self, logged: Logged) -> (Int, Bool)? {

@@ -16,8 +16,13 @@ pub type Typo = not_an_address | leading_zeros | backward | bad_prefix | not_fir
 pub fn Block.holds(self, address: Address) -> Bool { @first <= address <= @last }
 
 pub fn Block.overlaps(self, other: Block) -> Bool {
-  claim if result { @holds(max(@first, other.first)) and other.holds(max(@first, other.first)) }
-  claim every address: Address { if @holds(address) and other.holds(address) { result } }
+  claim if result {
+    @holds(max(@first, other.first)) and other.holds(max(@first, other.first))
+  }
+
+  claim every address: Address {
+    if @holds(address) and other.holds(address) { result }
+  }
 
   @first <= other.last and other.first <= @last
 }
@@ -39,13 +44,17 @@ const reserved_blocks: List<Block> = [
 pub fn is_private(address: Address) -> Bool { private_blocks.any(block => block.holds(address)) }
 
 pub fn Block.is_all_private(self) -> Bool {
-  claim every address: Address { if result and @holds(address) { is_private(address) } }
+  claim every address: Address {
+    if result and @holds(address) { is_private(address) }
+  }
 
   private_blocks.any(block => block.holds(@first) and block.holds(@last))
 }
 
 pub fn Block.has_any_private(self) -> Bool {
-  claim every address: Address { if @holds(address) and is_private(address) { result } }
+  claim every address: Address {
+    if @holds(address) and is_private(address) { result }
+  }
 
   private_blocks.any(block => @overlaps(block))
 }

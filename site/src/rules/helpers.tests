@@ -81,7 +81,8 @@ pub fn Builder.numbered_plan(edit self) -> Plan {
       (subnet, other) = (16 * @dice.below(16), @dice.below(250))
       _ = built.enter(given(member, "11.0.0.{subnet}/28, 172.32.0.{other}-172.32.0.{other + 5}"))
     } else {
-      (lan, start) = (lan_of(built.network, member), ["10.0.0", "172.31.255", "192.168.0"][@dice.below(3)])
+      (lan, start) =
+        (lan_of(built.network, member), ["10.0.0", "172.31.255", "192.168.0"][@dice.below(3)])
       _ = built.enter(:vlan(lan, 1 + @dice.below(12)))
       _ = built.enter(subnet_for(lan, "{start}.{32 * @dice.below(8)}/{27 + @dice.below(4)}"))
     }

@@ -1,14 +1,17 @@
 // What the installer can count on, worded from her side. Nothing here runs: it's all proved.
+import ./addresses { Address, is_private }
 import ./changes { Change, after_changes, changes_add_up, is_made, is_outcome }
 import ./concessions { concessions_only_take_away, hops_after }
 import ./devices { Device, Zone }
 import ./effects { Leftover, cuts_of, leftovers_of, names }
 import ./network { Connection, Network, Service }
+import ./numbers { Lan, Number, Vlan, lan_of, lost_between }
 import ./plan { Plan }
 import ./remedies { Draft, Remedy, Wish, grants, is_fair, is_mended }
 import ./routes { is_route }
 import ./separations { Separation, closing_hops_breaks_nothing, keeps_all }
 import ./sheet { is_needed, permits, write_sheet }
+import ./soundness { is_given, is_in_subnet }
 
 // An intruder who hops from each of these devices to the next, by any connections that the sheet
 // permits, never ends up across a separation.
@@ -17,7 +20,36 @@ pub proof fn no_hopping_crosses_a_separation(plan: Plan, visited: List<Device>) 
   require every i in 1..visited.size { can_hop(plan, visited[i - 1], visited[i]) }
   claim not plan.in_force.has(Separation { from: visited[0], to: visited[visited.size - 1] })
 
-  prove is_route(plan.network, visited, visited[0], visited[visited.size - 1])
+  prove every i in 1..visited.size {
+    visited[i - 1] == visited[i] or plan.network.joins(visited[i - 1], visited[i])
+  }
+
+  prove is_route(
+    plan.network,
+    route_along(plan.network, visited),
+    visited[0],
+    visited[visited.size - 1],
+  )
+}
+
+// Leaves out each hop between two addresses of one device.
+fn route_along(network: Network, visited: [Device]) -> List<Device> {
+  proved require visited.size > 0
+  proved require every i in 1..visited.size {
+    visited[i - 1] == visited[i] or network.joins(visited[i - 1], visited[i])
+  }
+
+  claim is_route(network, result, visited[0], visited[visited.size - 1])
+  claim never panics
+
+  var route: List<Device> = [visited[0]]
+  for i in 1..visited.size {
+    invariant route.size <= i and is_route(network, route, visited[0], visited[i - 1])
+
+    if visited[i] != visited[i - 1] { route.push(visited[i]) }
+  }
+
+  route
 }
 
 spec fn can_hop(plan: Plan, from: Device, to: Device) -> Bool {
@@ -121,6 +153,7 @@ pub proof fn a_service_opens_only_its_needs(
   attempt: Connection,
 ) {
   require identical(after.network, after_changes(before.network, [:fit(service)]))
+  require attempt.from != attempt.to or identical(after.numbers, before.numbers)
   claim permits(write_sheet(after), attempt)
     == (permits(write_sheet(before), attempt) or service.needs.any(need => need.covers(attempt)))
 }
@@ -203,4 +236,57 @@ pub fn a_first_step_is_accepted(plan: Plan, wish: Wish, step: Remedy) -> Bool {
 
   var narrowed = copy plan
   narrowed.apply(changes)
+}
+
+pub proof fn no_address_has_two_owners(plan: Plan, address: Address, one: Device, other: Device) {
+  require is_given(plan.numbers, one, address) and is_given(plan.numbers, other, address)
+  claim one == other
+}
+
+pub proof fn no_address_is_in_two_zones(plan: Plan, address: Address, one: Lan, other: Lan) {
+  require is_in_subnet(plan.numbers, one, address) and is_in_subnet(plan.numbers, other, address)
+  claim one == other and is_private(address)
+}
+
+pub proof fn no_vlan_has_two_zones(plan: Plan, vlan: Vlan, one: Lan, other: Lan) {
+  require plan.numbers.has(:vlan(one, vlan)) and plan.numbers.has(:vlan(other, vlan))
+  claim one == other
+}
+
+pub proof fn an_address_is_where_its_owner_is(plan: Plan, address: Address, owner: Device) {
+  require is_given(plan.numbers, owner, address)
+  claim owner != :internet and is_private(address) == not owner.is_outside
+  claim owner.is_outside or is_in_subnet(plan.numbers, lan_of(plan.network, owner), address)
+}
+
+// No change to the network takes a party's addresses, or those of a device that stays where it is.
+pub proof fn staying_put_loses_nothing(
+  plan: Plan,
+  changes: List<Change>,
+  number: Number,
+  owner: Device,
+) {
+  spec after = after_changes(plan.network, changes)
+
+  require number.slot() == :addresses(owner)
+  require owner.is_outside
+    or (after.zones.has(owner) and after.zone_of(owner) == plan.network.zone_of(owner))
+
+  claim not lost_between(plan.numbers, plan.numbers_after(changes)).has(number)
+}
+
+// Remedies and steps are worked out from the draft alone.
+pub proof fn numbers_alter_no_option(
+  plan: Plan,
+  renumbered: Plan,
+  changes: List<Change>,
+  wish: Wish,
+  attempt: Connection,
+) {
+  require identical(plan.network, renumbered.network)
+    and identical(plan.in_force, renumbered.in_force)
+  claim (plan.breach_after(changes) is none) == (renumbered.breach_after(changes) is none)
+  claim identical(Draft(plan, wish), Draft(renumbered, wish))
+  claim attempt.from == attempt.to
+    or permits(write_sheet(plan), attempt) == permits(write_sheet(renumbered), attempt)
 }

@@ -33,8 +33,10 @@ pub fn Rule.matches_ends(self, from: End, to: End, protocol: Protocol, port: Por
 
   match self {
     :keep_apart(_) | :allow(_) => false
-    :allow_within(zone, members) => is_in(from, :shared(zone), members) and is_in(to, :shared(zone), members)
-    :allow_alone(device) => is_in(from, :own(device), [device]) and is_in(to, :own(device), [device])
+    :allow_within(zone, members) =>
+      is_in(from, :shared(zone), members) and is_in(to, :shared(zone), members)
+    :allow_alone(device) =>
+      is_in(from, :own(device), [device]) and is_in(to, :own(device), [device])
     :block_the_rest => true
   }
 }
@@ -47,6 +49,10 @@ pub fn Rule.allows(self) -> Bool { self is :allow(_) | :allow_within(_, _) | :al
 
 // A zone's rule lists just the devices that are wired into it.
 pub spec fn Rule.fits(self, network: Network) -> Bool {
+  if self is :allow_alone(device) {
+    return not device.is_outside and network.zone_of(device) == :own
+  }
+
   :allow_within(zone, members) = self else return true
   zone != :own
     and (every device: Device { members.has(device) == (network.zone_of(device) == zone) })
@@ -80,9 +86,19 @@ pub spec fn is_needed(network: Network, attempt: Connection) -> Bool {
   }
 }
 
+// By giving an own zone a subnet, she also chooses what passes between its device's addresses.
+pub spec fn stays_in_own_zone(plan: Plan, attempt: Connection) -> Bool {
+  attempt.from == attempt.to
+    and (any number in plan.numbers { number.slot() == :subnet(:own(attempt.from)) })
+}
+
 // The separations go first, so that an exception which someone adds below can't override them.
 pub fn write_sheet(plan: Plan) -> List<Rule> {
-  claim every attempt: Connection { permits(result, attempt) == is_chosen(plan.network, attempt) }
+  claim every attempt: Connection {
+    permits(result, attempt)
+      == (is_chosen(plan.network, attempt) or stays_in_own_zone(plan, attempt))
+  }
+
   claim every attempt: Connection { first_match(result, attempt) is not none }
   claim result.has(:block_the_rest)
   claim every rule in result { rule.fits(plan.network) }
@@ -109,11 +125,17 @@ fn in_order(blocks: [Rule], allowances: [Rule]) -> List<Rule> {
 fn separation_rules(plan: Plan) -> List<Rule> {
   claim every rule in result { not rule.allows() }
   claim every attempt: Connection {
-    if has_match(result, attempt) { not is_chosen(plan.network, attempt) }
+    if has_match(result, attempt) {
+      not is_chosen(plan.network, attempt) and attempt.from != attempt.to
+    }
   }
 
   prove every apart in plan.in_force { not plan.network.joins(apart.from, apart.to) } by {
     prove not is_route(plan.network, [apart.from, apart.to], apart.from, apart.to)
+  }
+
+  prove every apart in plan.in_force { apart.from != apart.to } by {
+    prove not is_route(plan.network, [apart.from], apart.from, apart.to)
   }
 
   plan.in_force.map(separation => Rule.keep_apart(separation))
@@ -158,6 +180,11 @@ fn zone_rules(network: Network) -> List<Rule> {
 
 // An own zone with a subnet has room for several addresses, which talk through the switch.
 fn own_zone_rules(plan: Plan) -> List<Rule> {
+  claim every rule in result { rule.allows() and rule.fits(plan.network) }
+  claim every attempt: Connection {
+    has_match(result, attempt) == stays_in_own_zone(plan, attempt)
+  }
+
   Device.all
     .filter(device => number_in(plan.numbers, :subnet(:own(device))) is not none)
     .map(device => Rule.allow_alone(device))

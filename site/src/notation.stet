@@ -6,9 +6,7 @@ import ./rules/ends { End, Logged, whose }
 import ./rules/network { Connection, Network, PortNumber, Protocol }
 import ./rules/numbers { Lan, Number, Slot, lan_of, lans_of, number_in }
 import ./rules/plan { Plan }
-import ./rules/promises {
-  an_address_is_where_its_owner_is, no_address_has_two_owners, no_address_is_in_two_zones,
-}
+import ./rules/promises { an_address_is_where_its_owner_is }
 import ./rules/separations { Separation }
 import ./rules/sheet { Rule, write_sheet }
 import ./rules/soundness { is_given, is_in_subnet }
@@ -321,7 +319,6 @@ proof fn each_word_fits_just_its_ends(network: Network, end: End) {
     prove every lan: Lan {
       denotes_end(lan_word(lan), network, end) == (end == :stranger(lan))
     } by {
-      words_differ(:internet, lan)
       zone_words_differ(lan, home)
     }
   }
@@ -333,26 +330,12 @@ proof fn an_address_has_its_owners_words(plan: Plan, address: Address, word: Str
     == denotes_end(word, plan.network, whose(plan.numbers, address))
 
   end = whose(plan.numbers, address)
-  prove every device: Device {
-    if is_given(plan.numbers, device, address) { end == :known(device) }
-  } by {
-    if end is :known(owner)
-        and is_given(plan.numbers, owner, address)
-        and is_given(plan.numbers, device, address) {
-      no_address_has_two_owners(plan, address, owner, device)
-    }
-  }
-
   if end is :known(owner) and is_given(plan.numbers, owner, address) {
     an_address_is_where_its_owner_is(plan, address, owner)
   }
 
   prove every lan: Lan {
     if is_in_subnet(plan.numbers, lan, address) { is_private(address) }
-  } by {
-    if is_in_subnet(plan.numbers, lan, address) {
-      no_address_is_in_two_zones(plan, address, lan, lan)
-    }
   }
 
   prove every lan: Lan {

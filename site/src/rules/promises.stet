@@ -20,10 +20,6 @@ pub proof fn no_hopping_crosses_a_separation(plan: Plan, visited: List<Device>) 
   require every i in 1..visited.size { can_hop(plan, visited[i - 1], visited[i]) }
   claim not plan.in_force.has(Separation { from: visited[0], to: visited[visited.size - 1] })
 
-  prove every i in 1..visited.size {
-    visited[i - 1] == visited[i] or plan.network.joins(visited[i - 1], visited[i])
-  }
-
   prove is_route(
     plan.network,
     route_along(plan.network, visited),
@@ -44,8 +40,6 @@ fn route_along(network: Network, visited: [Device]) -> List<Device> {
 
   var route: List<Device> = [visited[0]]
   for i in 1..visited.size {
-    invariant route.size <= i and is_route(network, route, visited[0], visited[i - 1])
-
     if visited[i] != visited[i - 1] { route.push(visited[i]) }
   }
 

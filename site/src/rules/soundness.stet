@@ -114,6 +114,7 @@ pub proof fn a_sound_number_meets_no_other(
   require every number in after { number == added or before.has(number) }
   claim are_apart(after, network, separations)
 
+  // The new number was checked against the others, and not they against it.
   prove every other in before { collide(other, added) == collide(added, other) }
 }
 

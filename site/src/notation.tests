@@ -9,6 +9,7 @@ import ./rules/lists { distinct }
 import ./rules/network { PortNumber, Protocol, Service, tcp, udp }
 import ./rules/samples
 import ./rules/sheet { first_match, permits }
+import ./rules/sites { read_site }
 
 test "the café's sheet, in full" {
   expect sheet_text("Corner Café", samples.cafe.plan).trim() == """
@@ -195,6 +196,13 @@ test "a site with no numbers has the sheet that it always had, even if it once h
   var cleared = copy samples.wired_hotel.plan
   for number in samples.wired_hotel.plan.numbers { cleared.clear(number.slot()) }
   expect sheet_text(samples.hotel.name, cleared) == old_hotel_sheet
+}
+
+const old_hostel_file: Str = embed "rules/old_saves/hostel.json"
+
+test "a file from before there were numbers opens with none, and has the sheet that it had" {
+  hostel = read_site(old_hostel_file) else panic("it was refused")
+  expect hostel.plan.numbers.is_empty() and sheet_text(hostel.name, hostel.plan) == old_hostel_sheet
 }
 
 test "the wired hotel's sheet is the plain one's, with its numbers above the rules" {

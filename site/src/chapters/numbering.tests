@@ -170,3 +170,12 @@ test "an entry is saved when she goes to the next field, but not when she goes t
   tab.press("tab")
   expect tab.is_focused("Address for the printer") and tab.value("Address for the printer") == ""
 }
+
+test "no amount of poking about breaks a site with numbers" {
+  set_time_limit(120s)
+  tab = open_wired_hotel()
+  chapter = each("Zones", "Sheet and bench")
+  tab.click(chapter)
+  if chapter != "Zones" { tab.click("By address") }
+  tab.run_random_steps(40)
+}

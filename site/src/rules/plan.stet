@@ -6,8 +6,8 @@ import ./numbers { Flaw, Number, Slot, are_flawless, flaw_in, still_fitting, sti
 import ./routes { is_route }
 import ./separations { Breach, Separation, find_breach, keeps, keeps_all }
 import ./soundness {
-  are_sound, a_sound_number_meets_no_other, those_that_fit_are_sound, is_well_formed, may_enter,
-  outlasts,
+  are_sound, a_sound_number_meets_no_other, those_that_fit_are_sound, those_that_outlast_are_sound,
+  is_well_formed, may_enter, outlasts,
 }
 
 // Other files can't write these fields, so no handler can make a plan that breaks the claims.
@@ -53,6 +53,7 @@ pub fn Plan.breach_after(self, changes: [Change]) -> Breach? {
 // The numbers that would outlast these changes.
 pub fn Plan.numbers_after(self, changes: [Change]) -> List<Number> {
   spec after = after_changes(@network, changes)
+  claim result.all_distinct(number => number.slot())
   claim every number: Number {
     result.has(number)
       == (@numbers.has(number) and outlasts(number, @network, after, @in_force + @waiting))
@@ -74,7 +75,16 @@ pub fn Plan.apply(edit self, changes: [Change]) -> Bool {
 
   if @breach_after(changes) is not none { return false }
   var next = Plan(after_changes(copy @network, changes), @separations())
-  next.numbers = @numbers_after(changes)
+  kept = @numbers_after(changes)
+  proof those_that_outlast_are_sound(
+    @numbers,
+    kept,
+    @network,
+    next.network,
+    @in_force + @waiting,
+    next.in_force + next.waiting,
+  )
+  next.numbers = kept
   self = next
   true
 }

@@ -131,3 +131,24 @@ pub proof fn those_that_fit_are_sound(
 
   claim are_sound(after, network, separations)
 }
+
+// A device that stays in its zone keeps that zone from being empty, so its subnet stays too.
+pub proof fn those_that_outlast_are_sound(
+  numbers: [Number],
+  kept: [Number],
+  before: Network,
+  after: Network,
+  separations: [Separation],
+  reordered: [Separation],
+) {
+  require are_sound(numbers, before, separations) and kept.all_distinct(number => number.slot())
+  require every apart: Separation { reordered.has(apart) == separations.has(apart) }
+  require every number: Number {
+    kept.has(number) == (numbers.has(number) and outlasts(number, before, after, separations))
+  }
+
+  claim are_sound(kept, after, reordered)
+
+  prove every number in kept { has_place(number.slot(), after, reordered) }
+  prove every number in kept { is_well_formed(number, kept, after) }
+}

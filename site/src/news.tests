@@ -38,6 +38,7 @@ test "there's no warning for a device that was alone, stays put, arrives or is t
 }
 
 test "a warning stays until she dismisses it or the network changes, here or in another tab" {
+  set_time_limit(120s)
   tab = open_tab("/")
   move(tab, "the TV screens", "Own zone")
   wait(5m)

@@ -5,9 +5,11 @@ import ./rules/lists { distinct }
 import ./rules/network { Service }
 import ./rules/numbers { lost_between }
 import ./rules/plan { Plan }
+import ./rules/renumbering { renumbered_between }
 import ./rules/survey { ruled_out, services_needing }
 import ./wording {
-  capitalized, caveat, cut_warnings, listed, loss_warnings, nouns, separation_title,
+  capitalized, caveat, cut_warnings, listed, loss_warnings, nouns, renumbering_warning,
+  separation_title,
 }
 
 pub fn side_effects(before: Plan, after: Plan) -> List<Text> {
@@ -23,10 +25,12 @@ pub fn side_effects(before: Plan, after: Plan) -> List<Text> {
   ].filter_map(line => line)
 }
 
-// What the changes cut, and the numbers that they lose.
+// What the changes cut, and the numbers that they change or lose.
 pub fn costs(before: Plan, changes: [Change]) -> List<Text> {
+  after = before.numbers_after(changes)
   cut_warnings(cuts_of(before.network, changes))
-    + loss_warnings(lost_between(before.numbers, before.numbers_after(changes)))
+    + renumbered_between(before.numbers, after).map(renumbering_warning)
+    + loss_warnings(lost_between(before.numbers, after))
 }
 
 // A remedy has already shown its costs, which for several moves are too long for a notice.

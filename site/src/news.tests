@@ -1,16 +1,12 @@
-import test_tabs { BrowserTab, css, open_tab, role, wait }
-import ./page_helpers { copied_sheet, open_plan, open_wired_hotel, shown_warnings }
+import test_tabs { css, open_tab, wait }
+import ./page_helpers {
+  copied_sheet, enter, move, open_plan, open_wired_hotel, shown_warnings, try_addresses,
+}
 import ./rules/helpers { given, subnet_for }
 import ./rules/samples
 import ./rules/separations { Separation }
 
 with test_tabs
-
-fn move(tab: BrowserTab, noun: Str, option: Str) {
-  tab.click("Zones")
-  tab.click("Zone for {noun}")
-  tab.click(role(:option, option))
-}
 
 test "a move says what it has cut, and the bench blocks that" {
   tab = open_tab("/")
@@ -127,4 +123,81 @@ test "so does withdrawing the one separation that kept a device on site" {
   expect shown_warnings(tab) == ["The till loses 10.0.0.1. The till's own zone loses 10.0.0.0/30."]
   tab.click("Undo")
   expect shown_warnings(tab).is_empty() and copied_sheet(tab).contains("ADDRESS till = 10.0.0.1")
+}
+
+test "a moved device keeps its place, on the sheet and the bench, through Undo and a reload" {
+  set_time_limit(120s)
+  tab = open_wired_hotel()
+  before = copied_sheet(tab)
+  move(tab, "the printer", "Security zone")
+  expect shown_warnings(tab) == [
+    "This splits the printer from the file server, the office PC and the front desk. Only fitted services will pass between them. “Scan to the office” isn't fitted, and will stop working. The printer goes from 10.0.20.5 to 10.0.40.5.",
+  ]
+  after = copied_sheet(tab)
+  expect after.lines().has("ADDRESS printer = 10.0.40.5") and not after.contains("MISSING")
+  expect try_addresses(tab, "10.0.20.10", "10.0.40.5", port: "631")
+    == ["the office PC", "the printer", "Allowed", "11"]
+  expect try_addresses(tab, "10.0.20.10", "10.0.20.5", port: "631")[1]
+    == "a stranger in the Office zone"
+
+  tab.click("Undo")
+  expect shown_warnings(tab).is_empty() and copied_sheet(tab) == before
+  tab.click("Redo")
+  tab.reload()
+  expect copied_sheet(tab) == after
+}
+
+test "a range keeps its place and its length, though the subnet that it leaves is lost" {
+  set_time_limit(120s)
+  tab = open_wired_hotel()
+  before = copied_sheet(tab)
+  move(tab, "the payment terminals", "Building zone")
+  expect shown_warnings(tab) == [
+    "The payment terminals go from 10.0.30.2-10.0.30.5 to 10.0.50.2-10.0.50.5. The Payments zone loses VLAN 30 and 10.0.30.0/28.",
+  ]
+  expect try_addresses(tab, "10.0.50.5", "203.0.113.63")
+    == ["the payment terminals", "the card processor", "Allowed", "14"]
+  tab.click("Undo")
+  expect copied_sheet(tab) == before
+}
+
+test "she can change the new address, and the next move starts from there" {
+  set_time_limit(120s)
+  tab = open_wired_hotel()
+  move(tab, "the staff tablets", "Staff zone")
+  enter(tab, "Subnet for the Staff zone", "10.0.70.64/26")
+  move(tab, "the printer", "Staff zone")
+  expect tab.value("Address for the printer") == "10.0.70.69"
+  enter(tab, "Address for the printer", "10.0.70.71")
+  expect shown_warnings(tab).is_empty()
+  move(tab, "the printer", "Office zone")
+  expect tab.value("Address for the printer") == "10.0.20.7"
+  expect shown_warnings(tab)[0].ends_with(" The printer goes from 10.0.70.71 to 10.0.20.7.")
+}
+
+test "a move to a zone with no subnet loses the address for good, and none is made up" {
+  set_time_limit(120s)
+  tab = open_wired_hotel()
+  move(tab, "the printer", "Staff zone")
+  expect shown_warnings(tab)[0].ends_with("will stop working. The printer loses 10.0.20.5.")
+  enter(tab, "Subnet for the Staff zone", "10.0.70.0/24")
+  expect tab.value("Address for the printer") == ""
+  move(tab, "the staff tablets", "Office zone")
+  expect tab.value("Address for the staff tablets") == "" and shown_warnings(tab).is_empty()
+}
+
+test "a move is still made if the place is taken or doesn't fit, and names the address as lost" {
+  set_time_limit(120s)
+  tab = open_wired_hotel()
+  address = each("10.0.20.5", "10.0.20.15")
+  tab.click("Zones")
+  enter(tab, "Address for the printer", address)
+  before = copied_sheet(tab)
+  move(tab, "the printer", "Payments zone")
+  expect shown_warnings(tab)[0].ends_with("will stop working. The printer loses {address}.")
+  expect tab.has_text("Zone for the printer", "Payments zone")
+  expect tab.value("Address for the printer") == ""
+  expect tab.value("Address for the payment terminals") == "10.0.30.2-10.0.30.5"
+  tab.click("Undo")
+  expect copied_sheet(tab) == before
 }

@@ -1,6 +1,6 @@
 // Steps that the tests of several chapters take.
 import json
-import test_tabs { BrowserTab, css, open_tab }
+import test_tabs { BrowserTab, css, open_tab, role }
 import ./rules/plan { Plan }
 import ./rules/sites { Site }
 
@@ -30,4 +30,21 @@ pub fn copied_sheet(tab: BrowserTab) -> Text {
 pub fn enter(tab: BrowserTab, field: Str, text: Str) {
   tab.type(field, text)
   tab.press("enter")
+}
+
+pub fn move(tab: BrowserTab, noun: Str, option: Str) {
+  tab.click("Zones")
+  tab.click("Zone for {noun}")
+  tab.click(role(:option, option))
+}
+
+// Returns whose each address is, the verdict and the rule that's marked on the sheet.
+pub fn try_addresses(tab: BrowserTab, from: Str, to: Str, port: Str = "443") -> List<Text> {
+  for button in ["Sheet and bench", "By address"] { tab.click(button) }
+  tab.type("From address", from)
+  tab.type("To address", to)
+  tab.type("Port", port)
+  marked = tab.texts(css(".marked"))
+  expect tab.texts(css("#deciding-rule strong")) == marked.map(number => "Rule {number}.")
+  tab.texts(css(".whose strong, .stamp")) + marked
 }

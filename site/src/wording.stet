@@ -1,5 +1,5 @@
 // The sentences that more than one part of the page uses.
-import ./rules/addresses { private_blocks }
+import ./rules/addresses { Block, private_blocks }
 import ./rules/changes { Change }
 import ./rules/devices { Device }
 import ./rules/effects { Cuts }
@@ -7,6 +7,7 @@ import ./rules/lists { distinct }
 import ./rules/network { Connection }
 import ./rules/numbers { Lan, Number }
 import ./rules/plan { Plan }
+import ./rules/renumbering { Renumbering }
 import ./rules/separations { Breach, Separation }
 import ./rules/survey { parties_getting_through }
 
@@ -49,9 +50,11 @@ pub fn written(number: Number) -> Text {
   match number {
     :vlan(_, vlan) => "{vlan}"
     :subnet(_, subnet) => "{subnet}"
-    :addresses(_, blocks) => blocks.map(block => "{block}").join(", ")
+    :addresses(_, blocks) => written_blocks(blocks)
   }
 }
+
+fn written_blocks(blocks: [Block]) -> Text { blocks.map(block => "{block}").join(", ") }
 
 pub fn private_subnets() -> List<Text> { private_blocks.map(block => "{block}") }
 
@@ -103,6 +106,12 @@ pub fn cut_warnings(cuts: Cuts) -> List<Text> {
   }
 
   sentences
+}
+
+pub fn renumbering_warning(change: Renumbering) -> Text {
+  verb = if change.device.is_plural { "go" } else { "goes" }
+  (from, to) = (written_blocks(change.from), written_blocks(change.to))
+  "{capitalized(change.device.noun)} {verb} from {from} to {to}."
 }
 
 // A sentence for each device and each zone that loses a number, with the devices first.

@@ -121,6 +121,20 @@ test "a changed or cleared subnet names the addresses that it loses, and is one 
   expect shown_warnings(tab).is_empty()
 }
 
+test "a changed subnet renumbers nothing, and its field keeps the focus and isn't refused" {
+  tab = open_zones()
+  field = "Subnet for the Office zone"
+  enter(tab, field, "10.0.21.0/24")
+  expect shown_warnings(tab) == [
+    "The printer loses 10.0.20.5. The file server loses 10.0.20.6. The office PC loses 10.0.20.10. The front desk loses 10.0.20.11.",
+  ]
+  for noun in ["the printer", "the file server", "the office PC", "the front desk"] {
+    expect tab.value("Address for {noun}") == ""
+  }
+
+  expect tab.is_focused(field) and tab.attribute(field, "aria-invalid") != "true"
+}
+
 test "an address needs its subnet first, and an entry that changes nothing is no step to undo" {
   tab = open_tab("/")
   tab.click("Zones")

@@ -1,5 +1,5 @@
 import test_tabs { BrowserTab, css, open_tab, role }
-import ../page_helpers { copied_sheet, enter, open_wired_hotel, shown_warnings }
+import ../page_helpers { copied_sheet, enter, open_wired_hotel, shown_warnings, try_addresses }
 
 with test_tabs
 
@@ -68,17 +68,6 @@ test "the sheet says why guests who may browse are blocked from the booking syst
   expect tab.texts(css("tbody tr"))[3] == "4 ALLOW guests internet tcp/443 For “Guest Wi-Fi”."
   expect tab.texts(css(".zone-lines li"))
     .any(line => line.contains("internet =") and line.contains("booking-system"))
-}
-
-// Returns whose each address is, the verdict and the rule that's marked on the sheet.
-fn try_addresses(tab: BrowserTab, from: Str, to: Str, port: Str = "443") -> List<Text> {
-  for button in ["Sheet and bench", "By address"] { tab.click(button) }
-  tab.type("From address", from)
-  tab.type("To address", to)
-  tab.type("Port", port)
-  marked = tab.texts(css(".marked"))
-  expect tab.texts(css("#deciding-rule strong")) == marked.map(number => "Rule {number}.")
-  tab.texts(css(".whose strong, .stamp")) + marked
 }
 
 test "the bench says whose two addresses are, and gives the verdict and the rule" {

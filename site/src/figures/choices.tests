@@ -1,6 +1,8 @@
 import json
 import test_tabs { BrowserTab, css, open_tab, role }
-import ../page_helpers { copied_sheet, open_plan, open_wired_hotel, shown_warnings }
+import ../page_helpers {
+  copied_sheet, enter, move, open_plan, open_wired_hotel, shown_warnings, try_addresses,
+}
 import ../rules/helpers { link }
 import ../rules/network { Network, tcp }
 import ../rules/plan { Plan }
@@ -191,4 +193,55 @@ test "a step that gives up a device's last service names its numbers too" {
   expect tab.has_text("Give up “Printing”", "then shows the next route.")
   expect tab.attribute("Give up “Printing”", "aria-description")
     == "The printer's own zone loses VLAN 7."
+}
+
+fn ask_to_move_the_recorder() -> BrowserTab {
+  tab = open_wired_hotel()
+  move(tab, "the video recorder", "Guest zone Unavailable: see why")
+  tab
+}
+
+test "each remedy for a move gives the old and new addresses, and the device gets that one" {
+  set_time_limit(120s)
+  unnumbered = open_tab("/", browser: "other")
+  move(unnumbered, "the video recorder", "Guest zone Unavailable: see why")
+  tab = ask_to_move_the_recorder()
+  offered = tab.texts(css(".choice strong"))
+  expect offered.size == 5 and offered == unnumbered.texts(css(".choice strong"))
+
+  goes = "The video recorder goes from 10.0.40.2 to 10.0.8.2."
+  expect tab.has_text(
+    "Give the file server its own zone",
+    "{goes} The file server loses 10.0.20.6.",
+  )
+  for remedy in offered {
+    expect tab.has_text(remedy, goes) and not tab.has_text(remedy, "loses 10.0.40.2")
+    tab.click(remedy)
+    expect tab.value("Address for the video recorder") == "10.0.8.2"
+    tab.click("Undo")
+    expect tab.value("Address for the video recorder") == "10.0.40.2"
+    move(tab, "the video recorder", "Guest zone Unavailable: see why")
+  }
+
+  tab.click("Give up “Footage archive”")
+  expect try_addresses(tab, "10.0.40.20", "10.0.8.2", port: "554")
+    == ["the cameras", "the video recorder", "Allowed", "16"]
+}
+
+test "a place is kept only by the remedy that moves its holder away" {
+  set_time_limit(120s)
+  tab = open_wired_hotel()
+  tab.click("Zones")
+  enter(tab, "Address for guests", "10.0.8.200")
+  enter(tab, "Address for the front desk", "10.0.20.200")
+  move(tab, "guests", "Office zone Unavailable: see why")
+  (rewire, give_up) = ("Give the front desk its own zone", "Give up “Charge from the front desk”")
+  expect tab.texts(css(".cuts")).map(text => text.cut_text("working. ").1 else "") == [
+    "Guests go from 10.0.8.200 to 10.0.20.200. The front desk loses 10.0.20.200.",
+    "Guests lose 10.0.8.200.",
+  ]
+
+  (remedy, addresses) = each((rewire, ("10.0.20.200", "")), (give_up, ("", "10.0.20.200")))
+  tab.click(remedy)
+  expect (tab.value("Address for guests"), tab.value("Address for the front desk")) == addresses
 }

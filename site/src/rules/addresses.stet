@@ -27,6 +27,15 @@ pub fn Block.overlaps(self, other: Block) -> Bool {
   @first <= other.last and other.first <= @last
 }
 
+// The range that's as long as this one, and as far into the subnet `to` as this is into `from`.
+// It's none unless it would lie strictly between the first and last addresses of `to`.
+pub fn Block.carried(self, from: Block, to: Block) -> Block? {
+  shift = Int(to.first) - from.first
+  (first, last) = (@first + shift, @last + shift)
+  if first <= to.first or to.last <= last { return none }
+  Block { first: u32(first), last: u32(last), prefix: none }
+}
+
 pub const private_blocks: List<Block> = [
   Block { first: 0x0a00_0000, last: 0x0aff_ffff, prefix: 8 },   // 10.0.0.0/8
   Block { first: 0xac10_0000, last: 0xac1f_ffff, prefix: 12 },  // 172.16.0.0/12

@@ -132,6 +132,10 @@ fn Number.clashes_with(self, other: Number) -> Bool {
   }
 }
 
+pub fn is_free(number: Number, others: [Number]) -> Bool {
+  others.all(other => other.slot() == number.slot() or not number.clashes_with(other))
+}
+
 pub fn are_flawless(numbers: [Number], network: Network, separations: [Separation]) -> Bool {
   claim result == are_sound(numbers, network, separations)
 
@@ -174,12 +178,14 @@ pub fn still_in_place(
   })
 }
 
+// A number isn't lost if another has taken its slot.
 pub fn lost_between(before: [Number], after: [Number]) -> List<Number> {
   claim every number: Number {
-    result.has(number) == (before.has(number) and not after.has(number))
+    result.has(number)
+      == (before.has(number) and (every other in after { other.slot() != number.slot() }))
   }
 
-  before.filter(number => not after.has(number))
+  before.filter(number => number_in(after, number.slot()) is none)
 }
 
 // The zones that these devices are in. The shared ones come first.

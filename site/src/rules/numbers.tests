@@ -110,7 +110,7 @@ test "a changed or cleared subnet takes the whole range of each device that no l
   expect plan.enter(given(:terminals, "10.0.30.2")) == :no_subnet(:shared(:payments))
 }
 
-test "a move takes the device's address, and the numbers of a zone that it leaves empty" {
+test "a move to an own zone takes the device's address, and the numbers of a zone that it leaves empty" {
   building = Lan.shared(:building)
   expect emptied_by(wired, [:move(:printer, :office)]).is_empty()
   expect emptied_by(wired, [:move(:printer, :own)]) == [:addresses(:printer)]

@@ -3,11 +3,12 @@ import ./changes { Change, after_changes }
 import ./lists { has_repeats }
 import ./network { Network }
 import ./numbers { Flaw, Number, Slot, are_flawless, flaw_in, still_fitting, still_in_place }
+import ./renumbering { places_kept }
 import ./routes { is_route }
 import ./separations { Breach, Separation, find_breach, keeps, keeps_all }
 import ./soundness {
   are_sound, a_sound_number_meets_no_other, those_that_fit_are_sound, those_that_outlast_are_sound,
-  is_well_formed, may_enter, outlasts,
+  is_well_formed, is_won, may_enter, outlasts,
 }
 
 // Other files can't write these fields, so no handler can make a plan that breaks the claims.
@@ -50,16 +51,20 @@ pub fn Plan.breach_after(self, changes: [Change]) -> Breach? {
   find_breach(after_changes(@network, changes), @in_force)
 }
 
-// The numbers that would outlast these changes.
+// The numbers that would outlast these changes, and the addresses that moved devices would get.
 pub fn Plan.numbers_after(self, changes: [Change]) -> List<Number> {
-  spec after = after_changes(@network, changes)
+  spec outcome = after_changes(@network, changes)
   claim result.all_distinct(number => number.slot())
   claim every number: Number {
     result.has(number)
-      == (@numbers.has(number) and outlasts(number, @network, after, @in_force + @waiting))
+      == ((@numbers.has(number) and outlasts(number, @network, outcome, @in_force + @waiting))
+        or is_won(number, @numbers, @network, outcome, @in_force + @waiting))
   }
 
-  still_in_place(@numbers, @network, after_changes(@network, changes), @separations())
+  after = after_changes(@network, changes)
+  kept = still_in_place(@numbers, @network, after, @separations())
+  arrived = places_kept(@numbers, kept, @network, after)
+  kept + arrived
 }
 
 // Makes all of the changes, or returns false and makes none. A waiting separation comes into force

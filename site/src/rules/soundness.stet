@@ -70,7 +70,7 @@ pub spec fn collide(a: Number, b: Number) -> Bool {
   }
 }
 
-// A device's address goes if it changes zone, and any number goes with the place that held it.
+// A device's old address goes if it changes zone, and any number goes with the place that held it.
 pub spec fn outlasts(
   number: Number,
   before: Network,
@@ -79,6 +79,55 @@ pub spec fn outlasts(
 ) -> Bool {
   has_place(number.slot(), after, separations)
     and (if number is :addresses(device, _) { lan_of(before, device) == lan_of(after, device) })
+}
+
+// Whether this gives a device that has changed zone its old place and length in its new subnet.
+pub spec fn is_same_place(
+  number: Number,
+  numbers: [Number],
+  before: Network,
+  after: Network,
+) -> Bool {
+  any had in numbers { is_carried(had, number, numbers, before, after) }
+}
+
+pub spec fn is_carried(
+  had: Number,
+  got: Number,
+  numbers: [Number],
+  before: Network,
+  after: Network,
+) -> Bool {
+  (:addresses(device, [was]), :addresses(owner, [now])) = (had, got) else return false
+  owner == device
+    and lan_of(before, device) != lan_of(after, device)
+    and now.prefix is none
+    and now.last - now.first == was.last - was.first
+    and (any left: Block {
+      any joined: Block {
+        numbers.has(:subnet(lan_of(before, device), left))
+          and numbers.has(:subnet(lan_of(after, device), joined))
+          and now.first - joined.first == was.first - left.first
+          and encloses(:subnet(lan_of(after, device), joined), lan_of(after, device), now)
+      }
+    })
+}
+
+// A moved device gets its place unless one that stays has some of it, or another arrives for some.
+pub spec fn is_won(
+  number: Number,
+  numbers: [Number],
+  before: Network,
+  after: Network,
+  separations: [Separation],
+) -> Bool {
+  is_same_place(number, numbers, before, after)
+    and (every other: Number {
+      if other.slot() != number.slot() and collide(number, other) {
+        not (numbers.has(other) and outlasts(other, before, after, separations))
+          and not is_same_place(other, numbers, before, after)
+      }
+    })
 }
 
 pub spec fn is_given(numbers: [Number], device: Device, address: Address) -> Bool {

@@ -1,5 +1,6 @@
 // The remedies that are offered under the exploded view.
 import icons { Icon }
+import widgets/toasts
 import ../job
 import ../manual
 import ../news { costs }
@@ -55,6 +56,21 @@ view RemedyButton(draft: Draft, remedy: Remedy, outcome: Str, edit preview: Reme
   live others: List<Text> = if @goes_further { ["another route that isn't drawn"] } else { [] }
   live warnings = costs(job.plan, draft.changes_for(remedy))
 
+  // A press saves any number that she was typing, so by the click the warnings may have changed.
+  var warnings_at_press: List<Text>? = none
+
+  fn choose() {
+    if @warnings_at_press.take() is some(seen) and seen != @warnings {
+      toasts.show("Your entry changed what that does. Check it, and pick it again.", duration: 7s)
+      return
+    }
+
+    @preview = []
+    if not job.apply(draft.changes_for(remedy), are_costs_shown: true) {
+      panic("an offered remedy is never refused")
+    }
+  }
+
   <Choice
     icon={
       if remedy.any(concession => concession is :give_up(_)) {
@@ -69,13 +85,9 @@ view RemedyButton(draft: Draft, remedy: Remedy, outcome: Str, edit preview: Reme
     on.pointerenter={@preview = remedy}
     on.focus={@preview = remedy}
     on.pointerleave={@preview = []}
-    on.blur={@preview = []}
-    on.choose={
-      @preview = []
-      if not job.apply(draft.changes_for(remedy), are_costs_shown: true) {
-        panic("an offered remedy is never refused")
-      }
-    }
+    on.blur={(@preview, @warnings_at_press) = ([], none)}
+    on.pointerdown={@warnings_at_press = @warnings}
+    on.choose={choose()}
   />
 }
 

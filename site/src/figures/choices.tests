@@ -1,5 +1,5 @@
 import json
-import test_tabs { BrowserTab, css, open_tab, role }
+import test_tabs { BrowserTab, css, open_tab, role, wait }
 import ../page_helpers {
   copied_sheet, enter, move, open_plan, open_wired_hotel, shown_warnings, try_addresses,
 }
@@ -244,4 +244,35 @@ test "a place is kept only by the remedy that moves its holder away" {
   (remedy, addresses) = each((rewire, ("10.0.20.200", "")), (give_up, ("", "10.0.20.200")))
   tab.click(remedy)
   expect (tab.value("Address for guests"), tab.value("Address for the front desk")) == addresses
+}
+
+test "a click that also saves an entry never gives an address that the remedy hadn't shown" {
+  set_time_limit(120s)
+  tab = ask_to_move_the_recorder()
+
+  // Asking about the layout moves the test to Chromium, which has the real order of events.
+  expect not tab.overflows_horizontally(css("html"))
+  (field, remedy) = ("Address for the video recorder", "Give up “Footage archive”")
+  tab.type(field, "10.0.40.3")
+  expect tab.has_text(remedy, "goes from 10.0.40.2 to 10.0.8.2.")
+  if each(true, false) { tab.click(remedy) } else { tab.tap(remedy) }
+  expect tab.value(field) == "10.0.40.3" and tab.has_text(remedy, "from 10.0.40.3 to 10.0.8.3.")
+  expect tab.is_visible("Your entry changed what that does. Check it, and pick it again.")
+  wait(1s)
+  tab.click(remedy)
+  expect tab.value(field) == "10.0.8.3"
+}
+
+test "an entry that doesn't bear on a remedy doesn't hold it up, and it follows another tab's" {
+  set_time_limit(120s)
+  tab = ask_to_move_the_recorder()
+  other = open_tab("/")
+  other.click("Zones")
+  enter(other, "Address for the video recorder", "10.0.40.4")
+  remedy = "Give up “Footage archive”"
+  expect tab.has_text(remedy, "goes from 10.0.40.4 to 10.0.8.4.")
+  tab.type("Address for the printer", "10.0.20.7")
+  tab.click(remedy)
+  expect tab.value("Address for the video recorder") == "10.0.8.4"
+  expect copied_sheet(tab).lines().has("ADDRESS printer = 10.0.20.7")
 }

@@ -29,7 +29,12 @@
   --secondary: light-dark(#f0e9d6, #1a2e4c);
   --accent: var(--secondary);
   --input: light-dark(#7d7768, #7f95b5);
+
+  /* The palette would ring the focus in red, which is kept for what's refused. */
+  --ring: var(--blue);
 }
+
+input { caret-color: currentColor }
 
 @media screen {
   html, body { background: var(--desk) }

@@ -1,6 +1,7 @@
 .cover {
   display: flex; flex-wrap: wrap; align-items: center; justify-content: space-between; gap: .5rem 1.5rem;
   padding: .6rem 1.25rem; background: var(--yellow); color: #221f1a;
+  --ring: #17559f; /* The cover is yellow in dark mode too, where a pale ring would be lost. */
 }
 h1 { display: flex; align-items: center; gap: .6rem; margin: 0; color: inherit; font: 700 1.7rem/1 var(--font-heading); text-transform: uppercase; letter-spacing: .01em }
 

@@ -133,6 +133,9 @@ fn Number.clashes_with(self, other: Number) -> Bool {
 }
 
 pub fn is_free(number: Number, others: [Number]) -> Bool {
+  claim result
+    == (every other in others { other.slot() == number.slot() or not collide(number, other) })
+
   others.all(other => other.slot() == number.slot() or not number.clashes_with(other))
 }
 

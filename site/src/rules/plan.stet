@@ -8,7 +8,8 @@ import ./routes { is_route }
 import ./separations { Breach, Separation, find_breach, keeps, keeps_all }
 import ./soundness {
   are_sound, a_sound_number_meets_no_other, those_that_fit_are_sound, those_that_outlast_are_sound,
-  is_well_formed, is_won, may_enter, outlasts,
+  those_that_arrive_are_sound, order_of_separations_is_no_matter, is_well_formed, is_won, may_enter,
+  outlasts,
 }
 
 // Other files can't write these fields, so no handler can make a plan that breaks the claims.
@@ -61,9 +62,14 @@ pub fn Plan.numbers_after(self, changes: [Change]) -> List<Number> {
         or is_won(number, @numbers, @network, outcome, @in_force + @waiting))
   }
 
+  claim are_sound(result, outcome, @in_force + @waiting)
+
   after = after_changes(@network, changes)
   kept = still_in_place(@numbers, @network, after, @separations())
   arrived = places_kept(@numbers, kept, @network, after)
+  spec separations = @in_force + @waiting
+  proof those_that_outlast_are_sound(@numbers, kept, @network, after, separations)
+  proof those_that_arrive_are_sound(@numbers, kept, kept + arrived, @network, after, separations)
   kept + arrived
 }
 
@@ -81,10 +87,8 @@ pub fn Plan.apply(edit self, changes: [Change]) -> Bool {
   if @breach_after(changes) is not none { return false }
   var next = Plan(after_changes(copy @network, changes), @separations())
   kept = @numbers_after(changes)
-  proof those_that_outlast_are_sound(
-    @numbers,
+  proof order_of_separations_is_no_matter(
     kept,
-    @network,
     next.network,
     @in_force + @waiting,
     next.in_force + next.waiting,

@@ -1,5 +1,5 @@
 // What the installer can count on, worded from her side. Nothing here runs: it's all proved.
-import ./addresses { Address, is_private }
+import ./addresses { Address, Block, is_private }
 import ./changes { Change, after_changes, changes_add_up, is_made, is_outcome }
 import ./concessions { concessions_only_take_away, hops_after }
 import ./devices { Device, Zone }
@@ -8,10 +8,11 @@ import ./network { Connection, Network, Service }
 import ./numbers { Lan, Number, Vlan, lan_of, lost_between }
 import ./plan { Plan }
 import ./remedies { Draft, Remedy, Wish, grants, is_fair, is_mended }
+import ./renumbering { Renumbering, renumbered_between }
 import ./routes { is_route }
 import ./separations { Separation, closing_hops_breaks_nothing, keeps_all }
 import ./sheet { is_needed, permits, write_sheet }
-import ./soundness { is_given, is_in_subnet }
+import ./soundness { is_given, is_in_subnet, is_same_place, only_a_shared_zone_has_a_place }
 
 // An intruder who hops from each of these devices to the next, by any connections that the sheet
 // permits, never ends up across a separation.
@@ -267,6 +268,79 @@ pub proof fn staying_put_loses_nothing(
     or (after.zones.has(owner) and after.zone_of(owner) == plan.network.zone_of(owner))
 
   claim not lost_between(plan.numbers, plan.numbers_after(changes)).has(number)
+  claim plan.numbers_after(changes).has(number) == plan.numbers.has(number)
+}
+
+// A device with no address gets none, and one that moves to its own zone is left with none.
+pub proof fn no_address_is_made_up(plan: Plan, changes: List<Change>, got: Number, device: Device) {
+  require plan.numbers_after(changes).has(got) and got.slot() == :addresses(device)
+  claim any had in plan.numbers { had.slot() == :addresses(device) }
+  claim plan.network.zone_of(device) == :own
+    or after_changes(plan.network, changes).zone_of(device) != :own
+
+  after = after_changes(plan.network, changes)
+  if is_same_place(got, plan.numbers, plan.network, after) {
+    only_a_shared_zone_has_a_place(
+      got,
+      device,
+      plan.numbers,
+      plan.network,
+      after,
+      plan.in_force + plan.waiting,
+    )
+  }
+}
+
+// An address that she had is still there, or is named as lost, or is named as changed. It's never
+// two of those.
+pub proof fn an_address_that_goes_is_named_once(
+  plan: Plan,
+  changes: List<Change>,
+  device: Device,
+  had: List<Block>,
+) {
+  require plan.numbers.has(:addresses(device, had))
+
+  spec after = plan.numbers_after(changes)
+  spec is_lost = lost_between(plan.numbers, after).has(:addresses(device, had))
+  spec is_changed = any change in renumbered_between(plan.numbers, after) {
+    change.device == device and change.from == had
+  }
+
+  claim after.has(:addresses(device, had)) == not (is_lost or is_changed)
+  claim not (is_lost and is_changed)
+
+  prove every number in after {
+    if number is :addresses(owner, got) and owner == device and got != had {
+      renumbered_between(plan.numbers, after).has(Renumbering { device, from: had, to: got })
+    }
+  }
+}
+
+// A device gets a new address just if that very one is named. `Plan.apply` leaves a plan with the
+// numbers that `numbers_after` gives, which is also what a remedy or a step shows.
+pub proof fn a_device_gets_just_the_address_that_was_said(
+  plan: Plan,
+  changes: List<Change>,
+  device: Device,
+  got: List<Block>,
+) {
+  spec after = plan.numbers_after(changes)
+  spec is_said = any change in renumbered_between(plan.numbers, after) {
+    change.device == device and change.to == got
+  }
+
+  claim is_said
+    == (after.has(:addresses(device, got)) and not plan.numbers.has(:addresses(device, got)))
+
+  if after.has(:addresses(device, got)) {
+    no_address_is_made_up(plan, changes, :addresses(device, got), device)
+    prove every number in plan.numbers {
+      if number is :addresses(owner, had) and owner == device and had != got {
+        renumbered_between(plan.numbers, after).has(Renumbering { device, from: had, to: got })
+      }
+    }
+  }
 }
 
 // Remedies and steps are worked out from the draft alone.

@@ -188,16 +188,106 @@ pub proof fn those_that_outlast_are_sound(
   before: Network,
   after: Network,
   separations: [Separation],
-  reordered: [Separation],
 ) {
   require are_sound(numbers, before, separations) and kept.all_distinct(number => number.slot())
-  require every apart: Separation { reordered.has(apart) == separations.has(apart) }
   require every number: Number {
     kept.has(number) == (numbers.has(number) and outlasts(number, before, after, separations))
   }
 
-  claim are_sound(kept, after, reordered)
+  claim are_sound(kept, after, separations)
 
-  prove every number in kept { has_place(number.slot(), after, reordered) }
+  prove every number in kept { has_place(number.slot(), after, separations) }
   prove every number in kept { is_well_formed(number, kept, after) }
+}
+
+// A device that arrives keeps its new zone from being empty, so that zone's subnet stays.
+pub proof fn those_that_arrive_are_sound(
+  numbers: [Number],
+  kept: [Number],
+  renumbered: [Number],
+  before: Network,
+  after: Network,
+  separations: [Separation],
+) {
+  require are_sound(numbers, before, separations) and are_sound(kept, after, separations)
+  require renumbered.all_distinct(number => number.slot())
+  require every number: Number {
+    kept.has(number) == (numbers.has(number) and outlasts(number, before, after, separations))
+  }
+
+  require every number: Number {
+    renumbered.has(number)
+      == (kept.has(number) or is_won(number, numbers, before, after, separations))
+  }
+
+  claim are_sound(renumbered, after, separations)
+
+  prove every number in renumbered {
+    if not kept.has(number) {
+      has_place(number.slot(), after, separations) and is_well_formed(number, kept, after)
+    }
+  } by {
+    if not kept.has(number) {
+      a_same_place_fits(number, numbers, kept, before, after, separations)
+    }
+  }
+
+  prove every number in renumbered { has_place(number.slot(), after, separations) }
+  prove every number in renumbered { is_well_formed(number, renumbered, after) }
+  prove every number in renumbered {
+    every other in renumbered { collide(number, other) == collide(other, number) }
+  }
+
+  prove are_apart(renumbered, after, separations)
+}
+
+proof fn a_same_place_fits(
+  number: Number,
+  numbers: [Number],
+  kept: [Number],
+  before: Network,
+  after: Network,
+  separations: [Separation],
+) {
+  require are_sound(numbers, before, separations) and is_same_place(number, numbers, before, after)
+  require every other in numbers {
+    if outlasts(other, before, after, separations) { kept.has(other) }
+  }
+
+  claim has_place(number.slot(), after, separations) and is_well_formed(number, kept, after)
+
+  if number is :addresses(device, _) {
+    only_a_shared_zone_has_a_place(number, device, numbers, before, after, separations)
+    prove is_wired(device, after, separations)
+    prove has_place(:subnet(lan_of(after, device)), after, separations)
+  }
+}
+
+// A device's own zone has no subnet until the device is in it.
+pub proof fn only_a_shared_zone_has_a_place(
+  number: Number,
+  device: Device,
+  numbers: [Number],
+  before: Network,
+  after: Network,
+  separations: [Separation],
+) {
+  require are_sound(numbers, before, separations) and is_same_place(number, numbers, before, after)
+  require number.slot() == :addresses(device)
+  claim after.zone_of(device) != :own
+
+  prove has_place(:subnet(lan_of(after, device)), before, separations)
+}
+
+pub proof fn order_of_separations_is_no_matter(
+  numbers: [Number],
+  network: Network,
+  separations: [Separation],
+  reordered: [Separation],
+) {
+  require are_sound(numbers, network, separations)
+  require every apart: Separation { reordered.has(apart) == separations.has(apart) }
+  claim are_sound(numbers, network, reordered)
+
+  prove every number in numbers { has_place(number.slot(), network, reordered) }
 }

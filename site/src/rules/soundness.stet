@@ -195,9 +195,6 @@ pub proof fn those_that_outlast_are_sound(
   }
 
   claim are_sound(kept, after, separations)
-
-  prove every number in kept { has_place(number.slot(), after, separations) }
-  prove every number in kept { is_well_formed(number, kept, after) }
 }
 
 // A device that arrives keeps its new zone from being empty, so that zone's subnet stays.
@@ -255,12 +252,6 @@ proof fn a_same_place_fits(
   }
 
   claim has_place(number.slot(), after, separations) and is_well_formed(number, kept, after)
-
-  if number is :addresses(device, _) {
-    only_a_shared_zone_has_a_place(number, device, numbers, before, after, separations)
-    prove is_wired(device, after, separations)
-    prove has_place(:subnet(lan_of(after, device)), after, separations)
-  }
 }
 
 // A device's own zone has no subnet until the device is in it.
@@ -275,8 +266,6 @@ pub proof fn only_a_shared_zone_has_a_place(
   require are_sound(numbers, before, separations) and is_same_place(number, numbers, before, after)
   require number.slot() == :addresses(device)
   claim after.zone_of(device) != :own
-
-  prove has_place(:subnet(lan_of(after, device)), before, separations)
 }
 
 pub proof fn order_of_separations_is_no_matter(
@@ -288,6 +277,4 @@ pub proof fn order_of_separations_is_no_matter(
   require are_sound(numbers, network, separations)
   require every apart: Separation { reordered.has(apart) == separations.has(apart) }
   claim are_sound(numbers, network, reordered)
-
-  prove every number in numbers { has_place(number.slot(), network, reordered) }
 }

@@ -49,3 +49,46 @@ I saw each of these. README.md allows them or is silent, but they could hurt an 
 - **Should "Open a file" take an unreadable save once it's mended?** It refuses the browser's save even when that's sound, since it has a "set_aside" list. She has to cut each site out by hand.
 
 I didn't try a browser crash, which README.md says can lose a minute of changes, or any browser but Chromium.
+
+## 2027-01-08, second review, at be04c00
+
+I looked where the review above didn't: the site's name, the Sites dialog, separations, services, exceptions, paper and the browser's own state. I drove the built page in Chromium. There are two more bugs, both with Ctrl+Z. The code hasn't changed, so the three above are still open.
+
+These were tried, and were right:
+
+- 700 random steps on 14 generated sites: declaring, withdrawing, fitting, removing, exceptions and moves. A separate model checked the saved site and one connection on the bench after each, and 167 remedies and steps, of which 43 were picked. Each run was then undone to its start.
+- Sheets of up to 650 rules, where finding remedies took 1.5 s. The drawings with all 22 devices, and with a route of 20 hops.
+- Page breaks in a real PDF, and printing from dark mode with a warning open.
+- Double clicks, double taps, a held Enter, the zone menu by keyboard, and the limit of 200 Undos.
+- Going Back to the page, or waking a frozen tab, after another tab had saved. Blocked storage, which is reported.
+- Killing the browser. A change made 1 s before was lost, as README.md warns, and one made 15 s before was kept.
+- Odd ports, and site names with slashes, markup, emoji and Arabic, saved to a file and opened again.
+
+### Bugs
+
+Each starts from a fresh page. The typing has to be by keys, with no reload after it.
+
+**4. After Ctrl+Z in the Sites dialog, the page shows the wrong site's name, or the wrong subnet.**
+
+- Input: select the site's name, type `Seaview Inn` and press Enter. In Sites, open Corner Café. In Sites again, discard Seaview Inn, and press Ctrl+Z to get it back, which seems to do nothing. Close the dialog, click Undo, and reopen Seaview Inn from Sites.
+- Right: the name at the top is "Seaview Inn", as it is without the Ctrl+Z.
+- Seen: it says "Corner Café" while Seaview Inn is open, and stays so as she works. Removing "Key cards" is saved to the inn. Outside the sheet and Sites, nothing else says which site is open. Click the name and press Tab, and it's put right. But Undo then renames the inn "Corner Café" and saves that, in place of bringing back "Key cards".
+- The same with a number: in "Harbor View Hotel, as wired", type `10.0.21.0/24` as the Office subnet and press Enter. Open Sites, press Ctrl+Z, close it, and click Undo. The field should say 10.0.20.0/24, which is what's saved, but says 10.0.21.0/24. Clicking it and pressing Tab, with nothing typed, saves that subnet and loses the four addresses again, with a notice.
+
+**5. Ctrl+Z can put one site's old name into another's.**
+
+- Input: select the site's name, press Backspace, type `Seaview Inn` and press Enter. In Sites, open Corner Café. In Services, name an exception `Rotas` and press Enter to fit it. Press Ctrl+Z twice to take it back.
+- Right: the exception is undone, or nothing is. The café keeps its name, which she never edited.
+- Seen: the exception stays. The focus jumps to the name, and the café is saved as "Corner CaféHarbor View Hotel", which heads its rule sheet. There's no notice. One Ctrl+Z in the café's name field does the same. The Undo button mends it, until she reloads.
+
+### For the owner to decide
+
+I saw each of these. README.md allows them or is silent.
+
+- **Should Discard ask first, or offer Undo?** One click drops a whole site, with no notice. The Undo button is behind the dialog, Ctrl+Z doesn't undo there, and after a reload the site is gone for good.
+- **Should sites that are set aside be told apart?** Two versions of a site that differ only in their numbers get rows that read exactly alike, each with its own Discard.
+- **Should a removal say that a wider rule still lets a party in?** At the hotel, withdraw the separations, fit "Camera vendor login" and "Cameras from anywhere", and remove the first. There's no notice, and the vendor still reaches the recorder on tcp/443.
+- **Should "Guest Wi-Fi" reach a named party's public site?** At the wired hotel, guests are blocked from the booking system on tcp/443, since "the internet" leaves it out. If it serves the hotel's booking page from those addresses, guests can't open that.
+- **Should a refused address be kept while she does what the refusal asks?** Type the printer's address before its zone has a subnet, and she's told to give one first. Doing so empties the printer's field, with no notice.
+
+I didn't try any browser but Chromium, a screen reader, or the Print button's own dialog.

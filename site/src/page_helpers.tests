@@ -1,8 +1,10 @@
 // Steps that the tests of several chapters take.
 import json
 import test_tabs { BrowserTab, css, open_tab, role }
+import ./rules/numbers { Slot, number_in }
 import ./rules/plan { Plan }
 import ./rules/sites { Site }
+import ./wording { written }
 
 pub fn open_wired_hotel() -> BrowserTab {
   tab = open_tab("/")
@@ -15,6 +17,14 @@ pub fn open_plan(plan: Plan) -> BrowserTab {
   tab = open_tab("/")
   tab.store(:local, "site", json.encode(Site { name: "Inn", plan }))
   tab
+}
+
+pub fn saved_site(tab: BrowserTab) -> Site {
+  json.try_decode<Site>(tab.stored(:local, "site") else "") else panic("no site is saved")
+}
+
+pub fn saved_number(tab: BrowserTab, slot: Slot) -> Text {
+  number_in(saved_site(tab).plan.numbers, slot).map(written) else ""
 }
 
 pub fn shown_warnings(tab: BrowserTab) -> List<Text> {

@@ -1,11 +1,13 @@
 import json
 import test_tabs { BrowserTab, css, open_tab, role, wait }
 import ../page_helpers {
-  copied_sheet, enter, move, open_plan, open_wired_hotel, shown_warnings, try_addresses,
+  copied_sheet, enter, move, open_plan, open_wired_hotel, saved_number, saved_site, shown_warnings,
+  try_addresses,
 }
 import ../rules/helpers { link }
 import ../rules/network { Network, tcp }
 import ../rules/plan { Plan }
+import ../rules/samples
 import ../rules/separations { Separation }
 import ../rules/sites { Site }
 
@@ -275,4 +277,41 @@ test "an entry that doesn't bear on a remedy doesn't hold it up, and it follows 
   tab.click(remedy)
   expect tab.value("Address for the video recorder") == "10.0.8.4"
   expect copied_sheet(tab).lines().has("ADDRESS printer = 10.0.20.7")
+}
+
+const archive = "Give up “Footage archive”"
+const recorder = "Address for the video recorder"
+
+// Presses a choice's icon, in Chromium, which has the real order of events.
+fn pick(tab: BrowserTab, title: Str, is_tap: Bool) {
+  _ = tab.bounding_box(title)
+  if is_tap {
+    tab.finger_down(title, 20.0, 20.0)
+    tab.finger_up()
+  } else {
+    tab.point_at(title, 20.0, 20.0)
+    tab.pointer_down()
+    tab.pointer_up()
+  }
+}
+
+test "a remedy waits for another click if the entry that it saves loses addresses" {
+  set_time_limit(120s)
+  sample = copied_sheet(open_wired_hotel())
+  tab = ask_to_move_the_recorder()
+  is_tap = each(false, true)
+  tab.type("Subnet for the Office zone", "10.0.21.0/24")
+  pick(tab, archive, is_tap)
+  wait(1m)
+  expect shown_warnings(tab) == [
+    "The printer loses 10.0.20.5. The file server loses 10.0.20.6. The office PC loses 10.0.20.10. The front desk loses 10.0.20.11.",
+  ]
+  expect saved_site(tab).plan.network == samples.wired_hotel.plan.network
+  expect saved_number(tab, :subnet(:shared(:office))) == "10.0.21.0/24"
+  expect tab.value(recorder) == "10.0.40.2"
+
+  pick(tab, archive, is_tap)
+  expect tab.value(recorder) == "10.0.8.2"
+  for _ in 0..2 { tab.click("Undo") }
+  expect copied_sheet(tab) == sample
 }

@@ -15,6 +15,7 @@ import ./figures/conflict { Conflict }
 import ./figures/overview { Overview }
 import ./job
 import ./manual { Chapter }
+import ./press
 
 type Shortcut = undo | redo
 
@@ -29,6 +30,7 @@ view Page() {
 
   <div
     class="manual"
+    on.pointerdown={press.begin()}
     on.keydown={
       shortcut = @listener.press(event, commands) else return
       match shortcut {

@@ -6,6 +6,7 @@ import widgets/toasts
 import ./bench { Sheet }
 import ./entry { with_entry }
 import ./news { side_effects, warnings }
+import ./press
 import ./rules/changes { Change }
 import ./rules/desk { Desk, read_desk }
 import ./rules/lists { distinct }
@@ -133,6 +134,7 @@ pub fn apply(changes: [Change], are_costs_shown: Bool = false) -> Bool {
 pub fn enter(slot: Slot, typed: Str) -> Text? {
   next = with_entry(@plan, slot, typed) catch refusal { return refusal.reason }
   lost = lost_between(@plan.numbers, next.numbers).filter(number => number.slot() != slot)
+  if not lost.is_empty() { press.note_loss() }
   if next != @plan { revise_plan(next, loss_warnings(lost)) }
   none
 }

@@ -4,6 +4,7 @@ import widgets/toasts
 import ../job
 import ../manual
 import ../news { costs }
+import ../press
 import ../rules/catalog { alternative_to }
 import ../rules/changes { Change }
 import ../rules/network { Service }
@@ -56,15 +57,7 @@ view RemedyButton(draft: Draft, remedy: Remedy, outcome: Str, edit preview: Reme
   live others: List<Text> = if @goes_further { ["another route that isn't drawn"] } else { [] }
   live warnings = costs(job.plan, draft.changes_for(remedy))
 
-  // A press saves any number that she was typing, so by the click the warnings may have changed.
-  var warnings_at_press: List<Text>? = none
-
   fn choose() {
-    if @warnings_at_press.take() is some(seen) and seen != @warnings {
-      toasts.show("Your entry changed what that does. Check it, and pick it again.", duration: 7s)
-      return
-    }
-
     @preview = []
     if not job.apply(draft.changes_for(remedy), are_costs_shown: true) {
       panic("an offered remedy is never refused")
@@ -85,19 +78,34 @@ view RemedyButton(draft: Draft, remedy: Remedy, outcome: Str, edit preview: Reme
     on.pointerenter={@preview = remedy}
     on.focus={@preview = remedy}
     on.pointerleave={@preview = []}
-    on.blur={(@preview, @warnings_at_press) = ([], none)}
-    on.pointerdown={@warnings_at_press = @warnings}
+    on.blur={@preview = []}
     on.choose={choose()}
   />
 }
 
-// The second half of a double click is ignored, since another choice may be under it by then.
 view Choice(icon: icons.Drawing, title: Str, detail: Str, warning: Str = "", on.choose, ...button) {
+  // A press saves any number that she was typing, so by the click the warning may have changed.
+  var warning_at_press: Text? = none
+
+  fn choose(click: PointerEvent) {
+    // The second half of a double click is ignored, since another choice may be under it by then.
+    if click.click_count > 1 { return }
+    if @warning_at_press.take() is some(seen) and seen != warning {
+      toasts.show("Your entry changed what that does. Check it, and pick it again.", duration: 7s)
+    } else if press.has_bad_news(click) {
+      toasts.show("That isn't done yet. Check your entry, and pick it again.", duration: 7s)
+    } else {
+      on.choose()
+    }
+  }
+
   <button
     class="plain choice"
     aria-label={title}
     aria-description={warning}
-    on.click={if event.click_count < 2 { on.choose() }}
+    on.pointerdown={@warning_at_press = warning}
+    on.blur={@warning_at_press = none}
+    on.click={choose(event)}
     ...
   >
     <Icon name={icon}/>

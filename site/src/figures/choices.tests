@@ -282,17 +282,12 @@ test "an entry that doesn't bear on a remedy doesn't hold it up, and it follows 
 const archive = "Give up “Footage archive”"
 const recorder = "Address for the video recorder"
 
-// Presses a choice's icon, in Chromium, which has the real order of events.
+const held = "That isn't done yet. Check your entry, and pick it again."
+
+// Asking about the layout moves the test to Chromium, which has the real order of events.
 fn pick(tab: BrowserTab, title: Str, is_tap: Bool) {
-  _ = tab.bounding_box(title)
-  if is_tap {
-    tab.finger_down(title, 20.0, 20.0)
-    tab.finger_up()
-  } else {
-    tab.point_at(title, 20.0, 20.0)
-    tab.pointer_down()
-    tab.pointer_up()
-  }
+  expect not tab.overflows_horizontally(css("html"))
+  if is_tap { tab.tap(title) } else { tab.click(title) }
 }
 
 test "a remedy waits for another click if the entry that it saves loses addresses" {
@@ -302,6 +297,8 @@ test "a remedy waits for another click if the entry that it saves loses addresse
   is_tap = each(false, true)
   tab.type("Subnet for the Office zone", "10.0.21.0/24")
   pick(tab, archive, is_tap)
+  expect tab.is_visible(held)
+  expect not tab.bounding_box(css(".toasts")).overlaps(tab.bounding_box(archive))
   wait(1m)
   expect shown_warnings(tab) == [
     "The printer loses 10.0.20.5. The file server loses 10.0.20.6. The office PC loses 10.0.20.10. The front desk loses 10.0.20.11.",
@@ -314,4 +311,27 @@ test "a remedy waits for another click if the entry that it saves loses addresse
   expect tab.value(recorder) == "10.0.8.2"
   for _ in 0..2 { tab.click("Undo") }
   expect copied_sheet(tab) == sample
+}
+
+test "so does “Fit … instead”, and the second half of a double click isn't another click" {
+  set_time_limit(120s)
+  tab = open_wired_hotel()
+  for button in ["Zones", "Trace the route for Guest printing"] { tab.click(button) }
+  instead = "Fit “Printing by email” instead"
+  tab.type("Subnet for the Payments zone", "")
+  tab.double_click(instead)
+  expect shown_warnings(tab) == ["The payment terminals lose 10.0.30.2-10.0.30.5."]
+  expect saved_site(tab).plan.network == samples.wired_hotel.plan.network
+  wait(1s)
+  tab.click(instead)
+  expect saved_site(tab).plan.network.services.last()?.name == "Printing by email"
+}
+
+test "a remedy doesn't wait if she has already ended the entry with a key" {
+  set_time_limit(120s)
+  tab = ask_to_move_the_recorder()
+  tab.type("Subnet for the Office zone", "10.0.21.0/24")
+  tab.press(each("enter", "tab"))
+  if each(true, false) { tab.click(archive) } else { tab.press_in(archive, "enter") }
+  expect tab.value(recorder) == "10.0.8.2"
 }

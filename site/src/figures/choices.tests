@@ -335,3 +335,39 @@ test "a remedy doesn't wait if she has already ended the entry with a key" {
   if each(true, false) { tab.click(archive) } else { tab.press_in(archive, "enter") }
   expect tab.value(recorder) == "10.0.8.2"
 }
+
+test "a remedy waits for another click if the entry is refused, and that stays in its field" {
+  set_time_limit(120s)
+  tab = ask_to_move_the_recorder()
+  is_tap = each(false, true)
+  (field, typed, reason) = each(
+    ("Address for the printer", "10.0.20.6", "That clashes with the file server (10.0.20.6)."),
+    (
+      "Address for the card processor",
+      "203.0.113.0/26, 203.0.113.300",
+      "“203.0.113.300” isn't valid. An address is four numbers from 0 to 255, with dots between.",
+    ),
+  )
+
+  saved = tab.value(field)
+  tab.type(field, typed)
+  pick(tab, archive, is_tap)
+  wait(1m)
+  expect tab.value(field) == typed
+  expect tab.texts(css(".refused")) == ["{reason} Nothing has changed."]
+  expect saved_site(tab) == samples.wired_hotel
+
+  pick(tab, archive, is_tap)
+  expect tab.value(recorder) == "10.0.8.2" and tab.value(field) == saved
+  expect saved_number(tab, :addresses(:printer)) == "10.0.20.5"
+}
+
+test "one click saves an entry that loses nothing, and applies the remedy" {
+  set_time_limit(120s)
+  tab = ask_to_move_the_recorder()
+  typed = each("10.0.20.50", "")
+  tab.type("Address for the printer", typed)
+  pick(tab, archive, each(false, true))
+  expect saved_number(tab, :addresses(:printer)) == typed
+  expect saved_number(tab, :addresses(:recorder)) == "10.0.8.2"
+}

@@ -1,6 +1,6 @@
 // Tries each way of ending an entry. The buttons are read off the screen, so a new one is tried
 // too.
-import test_tabs { BrowserTab, css, wait }
+import test_tabs { BrowserTab, css, role, wait }
 import ./page_helpers { enter, move, open_wired_hotel, saved_number, shown_warnings }
 import ./rules/devices { Device }
 
@@ -94,4 +94,17 @@ test "however an entry ends, each address that it loses is still named a minute 
     address = "10.0.20.{host}"
     expect saved_number(tab, :addresses(device)) == address or notices.contains("loses {address}.")
   }
+}
+
+test "however an entry ends, its refusal is explained for long enough to read" {
+  set_time_limit(120s)
+  (field, reason) = ("Address for the printer", "That clashes with the file server (10.0.20.6).")
+  tab = end_entry(field, "10.0.20.6")
+  wait(9s)
+  is_under_its_field = tab.texts(css(".refused")) == ["{reason} Nothing has changed."]
+    and tab.value(field) == "10.0.20.6"
+    and tab.count(role(:dialog)) == 0
+  is_in_a_notice =
+    tab.texts(css(".toast")).any(text => text.starts_with(field) and text.contains(reason))
+  expect is_under_its_field or is_in_a_notice
 }

@@ -6,6 +6,7 @@ import widgets/toasts
 import widgets/tooltips
 import ./bench { ConnectionForm, Trial }
 import ./chapters/keep_apart { SeparationsChapter }
+import ./chapters/numbering { repeat_refusal }
 import ./chapters/rule_sheet { RuleSheet }
 import ./chapters/services { ServicesChapter }
 import ./chapters/test_bench { Bench }
@@ -30,7 +31,9 @@ view Page() {
 
   <div
     class="manual"
+    role="presentation"
     on.pointerdown={press.begin()}
+    on.click={repeat_refusal(event)}
     on.keydown={
       shortcut = @listener.press(event, commands) else return
       match shortcut {

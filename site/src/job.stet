@@ -4,9 +4,8 @@ import storage
 import extra/undo
 import widgets/toasts
 import ./bench { Sheet }
-import ./entry { with_entry }
+import ./entry { Refusal, with_entry }
 import ./news { side_effects, warnings }
-import ./press
 import ./rules/changes { Change }
 import ./rules/desk { Desk, read_desk }
 import ./rules/lists { distinct }
@@ -130,13 +129,12 @@ pub fn apply(changes: [Change], are_costs_shown: Bool = false) -> Bool {
   true
 }
 
-// Returns the reason, having changed nothing, if the entry is refused.
-pub fn enter(slot: Slot, typed: Str) -> Text? {
-  next = with_entry(@plan, slot, typed) catch refusal { return refusal.reason }
+// Returns whether the entry loses any other number. One that's refused changes nothing.
+pub fn enter(slot: Slot, typed: Str) -> Bool fails Refusal {
+  next = with_entry(@plan, slot, typed)
   lost = lost_between(@plan.numbers, next.numbers).filter(number => number.slot() != slot)
-  if not lost.is_empty() { press.note_loss() }
   if next != @plan { revise_plan(next, loss_warnings(lost)) }
-  none
+  not lost.is_empty()
 }
 
 pub fn undo_step() {

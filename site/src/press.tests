@@ -11,9 +11,6 @@ type Ending = key(Text) | click(Text)
 
 fn open_zones_beside(figure: Figure) -> BrowserTab {
   tab = open_wired_hotel()
-
-  // In a tall window, no notice happens to cover a button and stop its click.
-  tab.resize(1280, 2400)
   match figure {
     :whole_site => {
       // This leaves both Undo and Redo on offer, and the first of them stays on this site.

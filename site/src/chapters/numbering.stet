@@ -3,6 +3,7 @@ import widgets/shortcuts
 import widgets/toasts
 import ../job
 import ../manual
+import ../press
 import ../rules/devices { Device, Zone }
 import ../rules/numbers { Lan, Slot, lan_of, lans_of, number_in }
 import ../rules/plan { Plan }
@@ -27,6 +28,14 @@ task report_hidden_refusal {
 
   entry = @refused.take() else return
   toasts.show("{slot_title(entry.slot)} is unchanged. {entry.reason}", kind: :error, duration: 10s)
+}
+
+// Short of that, it may cover the field, scroll away from it, or undo a step and so drop the entry.
+pub fn repeat_refusal(click: PointerEvent) {
+  some(:refusal(notice)) = press.bad_news_from(click) else return
+  if manual.chapter == :zones and focused_field() is none {
+    toasts.show(notice, kind: :error, duration: 10s)
+  }
 }
 
 pub view Numbering() {
@@ -71,11 +80,17 @@ view NumberField(slot: Slot, label: Str, hint: Str) {
 
   fn submit() {
     text = @typed.take() else return
-    @refused =
-      job.enter(slot, text).map(reason => Refused { slot, typed: text, reason, about: job.plan })
+    has_lost = job.enter(slot, text) catch e {
+      @refused = Refused { slot, typed: text, reason: e.reason, about: job.plan }
+      press.note(:refusal("{slot_title(slot)} wasn't saved. {e.reason}"))
+      return
+    }
+
+    @refused = none
+    press.note(if has_lost { :loss } else { none })
   }
 
-  fn press(key: KeyEvent) {
+  fn hear(key: KeyEvent) {
     match shortcuts.keys_of(key) else return {
       "enter" => submit()
       "escape" => (@typed, @refused) = (none, none)
@@ -99,8 +114,8 @@ view NumberField(slot: Slot, label: Str, hint: Str) {
       placeholder={hint}
       value={@typed else @refusal?.typed else @kept}
       on.input={@typed = value}
-      on.keydown={press(event)}
-      on.blur={if not has_focus(slot) { submit() }}
+      on.keydown={hear(event)}
+      on.blur={if focused_field() != slot_title(slot) { submit() }}
     />
   </label>
   if @refusal is some(entry) {
@@ -109,8 +124,8 @@ view NumberField(slot: Slot, label: Str, hint: Str) {
 }
 
 // A field keeps the focus while she's in another window, where she may be looking its number up.
-fn has_focus(slot: Slot) -> Bool {
-  Window.find(".number-field", "aria-label").has((slot_title(slot), true))
+fn focused_field() -> Text? {
+  Window.find(".number-field", "aria-label").first_where(((_, has_focus)) => has_focus)?.0
 }
 
 fn slot_title(slot: Slot) -> Text {

@@ -1,0 +1,102 @@
+import json
+import test_tabs { BrowserTab, css, open_tab }
+import ./page_helpers { copied_sheet, enter, open_wired_hotel, saved_site }
+import ./rules/desk { Desk }
+import ./rules/samples
+import ./rules/sites { Site }
+
+with test_tabs
+
+const subnet = "Subnet for the Office zone"
+const printer = "Address for the printer"
+
+// Asking about the layout moves a test to Chromium, which has an undo of its own for text.
+fn in_chromium(take tab: BrowserTab) -> BrowserTab {
+  expect not tab.overflows_horizontally(css("html"))
+  tab
+}
+
+fn saved_desk(tab: BrowserTab) -> Desk {
+  json.try_decode<Desk>(tab.stored(:local, "site") else "") else panic("no site is saved")
+}
+
+fn office_fields(tab: BrowserTab) -> List<Text> {
+  devices = ["the printer", "the file server", "the office PC", "the front desk"]
+  [tab.value(subnet)] + devices.map(noun => tab.value("Address for {noun}"))
+}
+
+const as_wired: List<Text> = ["10.0.20.0/24", "10.0.20.5", "10.0.20.6", "10.0.20.10", "10.0.20.11"]
+const renumbered: List<Text> = ["10.0.21.0/24", "", "", "", ""]
+
+test "in Sites, Ctrl+Z brings back a discarded site, which then opens under its own name" {
+  set_time_limit(120s)
+  tab = in_chromium(open_tab("/"))
+  enter(tab, "Site name", "Seaview Inn")
+  for button in ["Sites", "Open Corner Café", "Sites", "Discard Seaview Inn"] { tab.click(button) }
+  for (key, rows) in [("ctrl+z", 1), ("ctrl+shift+z", 0), ("ctrl+z", 1)] {
+    tab.press(key)
+    expect tab.count(css(".set-aside")) == rows
+  }
+
+  tab.click("Reopen Seaview Inn")
+  expect tab.value("Site name") == "Seaview Inn"
+  tab.click("Site name")
+  tab.press("tab")
+  tab.click("Undo")
+  expect tab.value("Site name") == "Corner Café" and saved_site(tab) == samples.cafe
+  expect saved_desk(tab).set_aside.map(kept => kept.name) == ["Seaview Inn"]
+}
+
+test "in Sites, Ctrl+Z undoes a change of subnet, and its field shows that" {
+  set_time_limit(120s)
+  sample = copied_sheet(open_wired_hotel())
+  tab = in_chromium(open_wired_hotel())
+  tab.click("Zones")
+  enter(tab, subnet, "10.0.21.0/24")
+  tab.click("Sites")
+  tab.press("ctrl+z")
+  tab.click("Close")
+  expect office_fields(tab) == as_wired
+  tab.click(subnet)
+  tab.press("tab")
+  expect copied_sheet(tab) == sample
+}
+
+test "Ctrl+Z takes back a stray key, and then undoes the change of subnet, addresses and all" {
+  set_time_limit(120s)
+  tab = in_chromium(open_wired_hotel())
+  tab.click("Zones")
+  tab.type(subnet, "10.0.21.0/24")
+  for key in ["tab", "1"] { tab.press(key) }
+  expect tab.value(printer) == "1"
+  tab.press("ctrl+z")
+  expect office_fields(tab) == renumbered
+  tab.press("ctrl+z")
+  expect office_fields(tab) == as_wired and tab.is_focused(printer)
+  tab.press("tab")
+  expect saved_site(tab) == samples.wired_hotel and tab.is_enabled("Redo")
+}
+
+test "however often she presses Ctrl+Z, one site's old name never gets into another's" {
+  set_time_limit(120s)
+  tab = in_chromium(open_tab("/"))
+  tab.click("Site name")
+  for key in ["ctrl+a", "backspace"] { tab.press(key) }
+  for letter in "Seaview Inn".chars {
+    tab.press(if letter == ' ' { "space" } else { "{letter}" })
+  }
+
+  tab.press("enter")
+  expect saved_site(tab).name == "Seaview Inn"
+  for button in ["Sites", "Open Corner Café", "Services"] { tab.click(button) }
+  enter(tab, "What it's for", "Rotas")
+  expect tab.is_visible("Remove Rotas")
+  field = each("What it's for", "Site name")
+  tab.click(field)
+  inn = Site { ..samples.hotel, name: "Seaview Inn" }
+  for site in [samples.cafe, inn, samples.hotel, samples.hotel] {
+    tab.press("ctrl+z")
+    expect saved_site(tab) == site and tab.value("Site name") == site.name
+    expect tab.is_focused(field)
+  }
+}

@@ -1,6 +1,7 @@
 // Steps that the tests of several chapters take.
 import json
 import test_tabs { BrowserTab, css, open_tab, role }
+import ./rules/desk { Desk }
 import ./rules/numbers { Slot, number_in }
 import ./rules/plan { Plan }
 import ./rules/sites { Site }
@@ -19,9 +20,11 @@ pub fn open_plan(plan: Plan) -> BrowserTab {
   tab
 }
 
-pub fn saved_site(tab: BrowserTab) -> Site {
-  json.try_decode<Site>(tab.stored(:local, "site") else "") else panic("no site is saved")
+pub fn saved_desk(tab: BrowserTab) -> Desk {
+  json.try_decode<Desk>(tab.stored(:local, "site") else "") else panic("no site is saved")
 }
+
+pub fn saved_site(tab: BrowserTab) -> Site { saved_desk(tab).current() }
 
 pub fn saved_number(tab: BrowserTab, slot: Slot) -> Text {
   number_in(saved_site(tab).plan.numbers, slot).map(written) else ""

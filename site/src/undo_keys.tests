@@ -1,7 +1,5 @@
-import json
 import test_tabs { BrowserTab, css, open_tab }
-import ./page_helpers { copied_sheet, enter, open_wired_hotel, saved_site }
-import ./rules/desk { Desk }
+import ./page_helpers { copied_sheet, enter, open_wired_hotel, saved_desk, saved_site }
 import ./rules/samples
 import ./rules/sites { Site }
 
@@ -14,10 +12,6 @@ const printer = "Address for the printer"
 fn in_chromium(take tab: BrowserTab) -> BrowserTab {
   expect not tab.overflows_horizontally(css("html"))
   tab
-}
-
-fn saved_desk(tab: BrowserTab) -> Desk {
-  json.try_decode<Desk>(tab.stored(:local, "site") else "") else panic("no site is saved")
 }
 
 fn office_fields(tab: BrowserTab) -> List<Text> {

@@ -1,6 +1,5 @@
 // The manual's frame: its cover band, its chapters, and the figure beside them.
 import icons { Icon }
-import widgets/shortcuts
 import widgets/tabs
 import widgets/toasts
 import widgets/tooltips
@@ -17,30 +16,17 @@ import ./figures/overview { Overview }
 import ./job
 import ./manual { Chapter }
 import ./press
-
-type Shortcut = undo | redo
-
-const commands = [
-  shortcuts.Command { id: Shortcut.undo, label: "Undo", keys: "mod+z" },
-  shortcuts.Command { id: Shortcut.redo, label: "Redo", keys: "mod+shift+z" },
-]
+import ./undo_keys { undo_or_redo }
 
 view Page() {
   var trial = Trial { form: ConnectionForm { from: :guests, to: :printer, port: "631" } }
-  var listener = shortcuts.Listener()
 
   <div
     class="manual"
     role="presentation"
     on.pointerdown={press.begin()}
     on.click={repeat_refusal(event)}
-    on.keydown={
-      shortcut = @listener.press(event, commands) else return
-      match shortcut {
-        :undo => job.undo_step()
-        :redo => job.redo_step()
-      }
-    }
+    on.keydown={undo_or_redo(event)}
   >
     <Cover/>
     <tabs.Tabs

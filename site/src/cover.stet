@@ -2,6 +2,7 @@
 import icons { Icon }
 import ./job
 import ./site_picker { SitePicker }
+import ./undo_keys { TextField }
 
 pub view Cover() {
   var is_picking = false
@@ -9,11 +10,13 @@ pub view Cover() {
   <header id="top" class="cover">
     <h1><Icon name={icons.brick_wall}/>"Small Site Firewall Manual"</h1>
     <div class="tools">
-      <input
+      <TextField
         aria-label="Site name"
         maxlength="60"
-        value={job.name_in_field}
-        on.input={job.type_name(value)}
+        text={job.name_in_field}
+        has_typing={job.is_renaming}
+        on.type={job.type_name(value)}
+        on.take_back={job.cancel_renaming()}
         on.keydown.enter={job.finish_renaming()}
         on.blur={job.finish_renaming()}
       />

@@ -28,17 +28,19 @@ var renaming: Renaming? = none
 var warning: Warning? = none
 var history = undo.History<Desk>.new(max_steps: 200)
 
-// Once another tab has saved, undoing a step from this one would erase its work.
-live store = storage.slot(
-  "site",
-  Desk(samples.hotel),
-  from_text: read_desk,
-  on.outside_change: @history.clear(),
-)
+live store =
+  storage.slot("site", Desk(samples.hotel), from_text: read_desk, on.outside_change: forget_steps())
+
+// Once another tab has saved, undoing a step or a name from this one would erase its work.
+fn forget_steps() {
+  @history.clear()
+  @renaming = none
+}
 
 pub live current = @store.value.current()
 pub live set_aside = @store.value.set_aside
 pub live name_in_field = @renaming?.typed else @current.name
+pub live is_renaming = @renaming is not none
 pub live plan = @current.plan
 pub live unavailable = ruled_out(@plan)
 pub live sheet = Sheet(@plan)
@@ -109,6 +111,11 @@ pub fn type_name(typed: Str) {
 pub fn finish_renaming() {
   earlier = (@renaming.take() else return).earlier
   if earlier != @current.name { @history.record(Desk { ..@store.value, name: earlier }) }
+}
+
+pub fn cancel_renaming() {
+  earlier = (@renaming.take() else return).earlier
+  @store.set(Desk { ..@store.value, name: earlier })
 }
 
 pub fn declare(separation: Separation) { revise(it => it.plan.declare(separation)) }

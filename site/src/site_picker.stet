@@ -11,6 +11,7 @@ import ./manual
 import ./rules/devices { Device }
 import ./rules/samples
 import ./rules/sites { Site, read_site }
+import ./undo_keys { undo_or_redo }
 import ./wording { capitalized }
 
 pub view SitePicker(on.close) {
@@ -33,7 +34,7 @@ pub view SitePicker(on.close) {
     open(saved)
   }
 
-  <dialog.Dialog aria-label="Sites" on.close={on.close()}>
+  <dialog.Dialog aria-label="Sites" on.close={on.close()} on.keydown={undo_or_redo(event)}>
     <div class="stack" tabindex="-1">
       <h2>"Change to another site"</h2>
       <p class="lead">

@@ -94,3 +94,46 @@ test "however often she presses Ctrl+Z, one site's old name never gets into anot
     expect tab.is_focused(field)
   }
 }
+
+test "text that was taken back doesn't come back once another site is open" {
+  set_time_limit(120s)
+  tab = in_chromium(open_tab("/"))
+  tab.type("Site name", "Seaview Inn")
+  is_taken_back_first = each(true, false)
+  if is_taken_back_first { tab.press("ctrl+z") }
+  other = open_tab("/")
+  for button in ["Sites", "Open Corner Café"] { other.click(button) }
+  for key in ["ctrl+shift+z", "ctrl+z", "ctrl+shift+z", "tab"] {
+    tab.press(key)
+    expect tab.value("Site name") == "Corner Café" and saved_site(tab) == samples.cafe
+  }
+}
+
+test "Ctrl+Z takes back a correction, then the refused entry, and only then a step" {
+  set_time_limit(120s)
+  tab = in_chromium(open_wired_hotel())
+  tab.click("Zones")
+  enter(tab, printer, "10.0.20.7")
+  enter(tab, printer, "10.0.20.6")
+  tab.press("0")
+  for (text, refusals) in [("10.0.20.6", 1), ("10.0.20.7", 0), ("10.0.20.5", 0)] {
+    tab.press("ctrl+z")
+    expect (tab.value(printer), tab.count(css(".refused"))) == (text, refusals)
+  }
+}
+
+test "while she's typing, Ctrl+Shift+Z redoes no step, and only brings back what she took back" {
+  set_time_limit(120s)
+  tab = in_chromium(open_wired_hotel())
+  tab.click("Zones")
+  enter(tab, subnet, "10.0.21.0/24")
+  tab.press("ctrl+z")
+  for button in ["Sheet and bench", "By address"] { tab.click(button) }
+  field = each("From address", "To address", "Site name")
+  earlier = tab.value(field)
+  tab.type(field, "10.0")
+  for (key, text) in [("ctrl+shift+z", "10.0"), ("ctrl+z", earlier[..]), ("ctrl+y", "10.0")] {
+    tab.press(key)
+    expect tab.value(field) == text and saved_site(tab).plan == samples.wired_hotel.plan
+  }
+}

@@ -2,6 +2,7 @@
 import ../bench { ConnectionForm }
 import ../rules/devices { Device }
 import ../rules/network { Protocol }
+import ../undo_keys { TiedField }
 
 pub view DeviceField(label: Str, edit device: Device) {
   <label>
@@ -33,5 +34,5 @@ pub view TrafficFields(edit form: ConnectionForm) {
       for protocol in Protocol.all { <option value={protocol.name}>{protocol.name}</option> }
     </select>
   </label>
-  <label>"Port" <input inputmode="numeric" autocomplete="off" value={edit @form.port}/></label>
+  <label>"Port" <TiedField inputmode="numeric" autocomplete="off" text={edit @form.port}/></label>
 }

@@ -5,6 +5,7 @@ import ../job
 import ../manual
 import ../rules/catalog
 import ../rules/network { Service }
+import ../undo_keys { TiedField }
 import ../wording { assurance, refusal }
 import ./controls { ConnectionFields }
 
@@ -44,7 +45,12 @@ pub view NewException() {
   <form class="box" on.submit={submit()}>
     <label>
       "What it's for"
-      <input maxlength="40" autocomplete="off" placeholder="Staff print rotas" value={edit @name}/>
+      <TiedField
+        maxlength="40"
+        autocomplete="off"
+        placeholder="Staff print rotas"
+        text={edit @name}
+      />
     </label>
     <ConnectionFields form={edit @form}/>
     <footer>

@@ -8,6 +8,7 @@ import ../rules/devices { Device, Zone }
 import ../rules/numbers { Lan, Slot, lan_of, lans_of, number_in }
 import ../rules/plan { Plan }
 import ../rules/survey { devices_in }
+import ../undo_keys { TextField }
 import ../wording { lan_noun, written }
 
 // The last entry, if it was refused. It stays in its field for her to mend.
@@ -94,9 +95,6 @@ view NumberField(slot: Slot, label: Str, hint: Str) {
     match shortcuts.keys_of(key) else return {
       "enter" => submit()
       "escape" => (@typed, @refused) = (none, none)
-      // The field's own undo would bring back a subnet without the addresses that went with it.
-      "mod+z" if @typed is none and @refusal is none => job.undo_step()
-      "mod+shift+z" if @typed is none and @refusal is none => job.redo_step()
       else => return
     }
 
@@ -105,15 +103,17 @@ view NumberField(slot: Slot, label: Str, hint: Str) {
 
   <label>
     <span>{label}</span>
-    <input
+    <TextField
       class="number-field"
       aria-label={slot_title(slot)}
       aria-invalid={@refusal is not none}
       autocomplete="off"
       spellcheck="false"
       placeholder={hint}
-      value={@typed else @refusal?.typed else @kept}
-      on.input={@typed = value}
+      text={@typed else @refusal?.typed else @kept}
+      has_typing={@typed is not none or @refusal is not none}
+      on.type={@typed = value}
+      on.take_back={if @typed.take() is none { @refused = none }}
       on.keydown={hear(event)}
       on.blur={if focused_field() != slot_title(slot) { submit() }}
     />

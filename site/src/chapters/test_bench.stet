@@ -9,6 +9,7 @@ import ../rules/addresses { dotted }
 import ../rules/ends { End, whose }
 import ../rules/routes { find_route }
 import ../rules/separations { Separation }
+import ../undo_keys { TiedField }
 import ../wording { connection_title, lan_noun }
 import ./controls { ConnectionFields, TrafficFields }
 
@@ -30,10 +31,10 @@ pub view Bench(edit trial: Trial) {
     if @trial.is_by_address {
       <div class="pair">
         <label>
-          "From address" <input autocomplete="off" spellcheck="false" value={edit @trial.from}/>
+          "From address" <TiedField autocomplete="off" spellcheck="false" text={edit @trial.from}/>
         </label>
         <label>
-          "To address" <input autocomplete="off" spellcheck="false" value={edit @trial.to}/>
+          "To address" <TiedField autocomplete="off" spellcheck="false" text={edit @trial.to}/>
         </label>
         <TrafficFields form={edit @trial.form}/>
       </div>

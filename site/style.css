@@ -68,11 +68,6 @@ input { caret-color: currentColor }
 .toast[data-kind=warning] > span { flex-basis: 100% }
 .toast[data-kind=warning] .toast-dismiss { display: none }
 
-/* Notices go under the route, in the figure's left half, or they'd cover a remedy that's waiting for another click. */
-@media screen and (min-width: 1060px) {
-  :root:has(.choice) .toasts { --toasts-inset: auto calc(50vw - clamp(24rem, 32vw, 31rem) / 2) 1rem auto }
-}
-
 /* These are the manual's house style, which every chapter shares. */
 h2, h3, p { margin: 0 }
 h2 { font: 700 1.5rem/1.15 var(--font-heading) }

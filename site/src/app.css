@@ -27,6 +27,11 @@ main { min-height: 0; padding: 0 }
   .figure { margin: 1rem 1.25rem 1rem .25rem; box-shadow: 4px 4px 0 var(--faint) }
 }
 
+/* Notices go under the route, in the figure's left half, or they'd cover a remedy that's waiting for another click. */
+@media screen and (min-width: 1060px) {
+  .beside-remedies { --toasts-inset: auto calc(50vw - clamp(24rem, 32vw, 31rem) / 2 + .5rem) 1rem auto }
+}
+
 @media screen and (max-width: 600px) {
   .chapters { padding: 0 }
   .chapters :global([role=tab]) { flex: 1 1 auto; padding: .7rem .3rem; font-size: .9rem; letter-spacing: 0 }

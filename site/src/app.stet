@@ -66,7 +66,9 @@ view Page() {
         </section>
       </tabs.Panel>
     </main>
-    <toasts.ToastList/>
+    <toasts.ToastList
+      class.beside-remedies={manual.chapter != :sheet and manual.breach is not none}
+    />
     <tooltips.Tooltips/>
   </div>
 }

@@ -93,7 +93,7 @@ view Choice(icon: icons.Drawing, title: Str, detail: Str, warning: Str = "", on.
     if @warning_at_press.take() is some(seen) and seen != warning {
       toasts.show("Your entry changed what that does. Check it, and pick it again.", duration: 7s)
     } else if press.bad_news_from(click) is not none {
-      toasts.show("That isn't done yet. Check your entry, and pick it again.", duration: 7s)
+      toasts.show("That click only ended your entry. Check it, and pick again.", duration: 7s)
     } else {
       on.choose()
     }

@@ -282,7 +282,7 @@ test "an entry that doesn't bear on a remedy doesn't hold it up, and it follows 
 const archive = "Give up “Footage archive”"
 const recorder = "Address for the video recorder"
 
-const held = "That isn't done yet. Check your entry, and pick it again."
+const held = "That click only ended your entry. Check it, and pick again."
 
 // Asking about the layout moves the test to Chromium, which has the real order of events.
 fn pick(tab: BrowserTab, title: Str, is_tap: Bool) {

@@ -8,7 +8,7 @@ h1 { display: flex; align-items: center; gap: .6rem; margin: 0; color: inherit; 
 .tools { display: flex; align-items: center; gap: .25rem; min-width: 0 }
 .tools button { flex: none; color: inherit }
 .tools button:hover { color: inherit; background: #0002 }
-input { width: 16rem; min-width: 0; margin-right: .25rem; border-color: #221f1a; background: #fffdf6; color: inherit; font-weight: 700 }
+.site-name { width: 16rem; min-width: 0; margin-right: .25rem; border-color: #221f1a; background: #fffdf6; color: inherit; font-weight: 700 }
 
 @media screen and (max-width: 600px) {
   .cover { padding-inline: .75rem }

@@ -11,6 +11,7 @@ pub view Cover() {
     <h1><Icon name={icons.brick_wall}/>"Small Site Firewall Manual"</h1>
     <div class="tools">
       <TextField
+        class="site-name"
         aria-label="Site name"
         maxlength="60"
         text={job.name_in_field}

@@ -1,5 +1,7 @@
 # Reviews
 
+Bugs 1 to 5 below have since been mended. On the questions, the owner has decided that the page stays as it is.
+
 ## 2027-01-08, at 7cdfa2b
 
 I read the rules, the state and the chapters, and drove the built page in Chromium with real key, mouse and touch events. There are three bugs, all in entering numbers. I found none in the routes, the sheet, the bench or the address that a moved device gets.

@@ -3,6 +3,7 @@
 import browser
 import widgets/shortcuts
 import ./job
+import ./rules/plan { Plan }
 import ./rules/sites { Site }
 
 // Does what the Undo and Redo buttons do. A key never leaves a dialog, so each one calls this too.
@@ -24,9 +25,12 @@ data TakenBack { text: Text, site: Site }
 pub view TextField(text: Str, has_typing: Bool, on.type: Text, on.take_back, ...input) {
   var taken_back: TakenBack? = none
 
+  // Another tab may have changed site since her last key.
+  var typed_for: Plan? = none
+
   fn take_back() {
     on.take_back()
-    @taken_back = TakenBack { text, site: job.current }
+    if @typed_for == job.plan { @taken_back = TakenBack { text, site: job.current } }
   }
 
   fn hear(key: KeyEvent) {
@@ -56,6 +60,7 @@ pub view TextField(text: Str, has_typing: Bool, on.type: Text, on.take_back, ...
     value={text}
     on.input={
       @taken_back = none
+      @typed_for = job.plan
       on.type(value)
     }
     on.keydown={hear(event)}

@@ -137,3 +137,14 @@ test "while she's typing, Ctrl+Shift+Z redoes no step, and only brings back what
     expect tab.value(field) == text and saved_site(tab).plan == samples.wired_hotel.plan
   }
 }
+
+test "Ctrl+Shift+Z doesn't bring back a number that was typed before another tab changed site" {
+  set_time_limit(120s)
+  tab = in_chromium(open_wired_hotel())
+  tab.click("Zones")
+  tab.type("Address for IT support", "198.51.100.9")
+  other = open_tab("/")
+  for button in ["Sites", "Open Corner Café"] { other.click(button) }
+  for key in ["ctrl+z", "ctrl+shift+z", "tab"] { tab.press(key) }
+  expect tab.value("Address for IT support") == "" and saved_site(tab) == samples.cafe
+}

@@ -81,6 +81,22 @@ test "it names only what's inside a zone, even if another service needs that too
   expect tab.is_visible("Shared rules stay for Shared files.")
 }
 
+test "a removal doesn't say that a wider rule still lets its party in" {
+  tab = open_tab("/")
+  for title in tab.texts(css(".separation strong")) { tab.click("Withdraw: {title}") }
+  expect tab.count(css(".separation")) == 0
+  tab.click("Services")
+  for part in ["Camera vendor login", "Cameras from anywhere"] { tab.click("Fit {part}") }
+  tab.click("Remove Camera vendor login")
+  expect shown_warnings(tab).is_empty()
+  tab.click("Sheet and bench")
+  tab.type("From", "Camera vendor")
+  tab.type("To", "Video recorder")
+  tab.type("Port", "443")
+  expect tab.texts(css(".stamp, #deciding-rule"))
+    == ["Allowed", "Rule 16. For “Cameras from anywhere”."]
+}
+
 test "a remedy says what its removal leaves open after its move, and doesn't repeat its cuts" {
   tab = open_tab("/")
   tab.type("Starting from", "Front desk")

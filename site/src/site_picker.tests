@@ -51,6 +51,17 @@ test "a site that's saved to a file can be opened again, and another file change
   expect tab.value("Site name") == "Harbor View Hotel" and tab.count(css(".separation")) == 4
 }
 
+test "the sheet's file always has one name, and a site's file is named after the site" {
+  tab = open_tab("/")
+  for button in [
+    "Sites", "Open Corner Café", "Sheet and bench", "Download", "Sites", "Save to a file",
+  ] {
+    tab.click(button)
+  }
+
+  expect tab.downloads().map(file => file.name) == ["firewall-rules.txt", "Corner Café.json"]
+}
+
 // This is just as the page saved it in January 2027.
 const old_hostel: Str = embed "rules/old_saves/hostel.json"
 

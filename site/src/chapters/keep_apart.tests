@@ -16,6 +16,17 @@ test "a separation that nothing breaks takes effect at once, and can't be declar
   expect tab.is_disabled("Declare")
 }
 
+test "a separation that's on the list can't be declared again, but its reverse can" {
+  tab = open_tab("/")
+  tab.type("Starting from", "Guests")
+  tab.type("Never reach", "Payment terminals")
+  expect tab.texts(css("#outlook")) == ["That one is on the list."] and tab.is_disabled("Declare")
+  tab.type("Starting from", "Payment terminals")
+  tab.type("Never reach", "Guests")
+  expect tab.texts(css("#outlook")) == ["No route exists today, so it takes effect at once."]
+  expect tab.is_enabled("Declare")
+}
+
 test "a device can't be kept apart from itself" {
   tab = open_tab("/")
   tab.type("Never reach", "Guests")

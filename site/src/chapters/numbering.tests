@@ -28,7 +28,10 @@ test "a refusal changes nothing, says why and names what it clashes with" {
   (vlan, subnet) = ("VLAN for the Building zone", "Subnet for the Building zone")
   office = "The Office zone is 10.0.20.0/24, so its devices go from 10.0.20.1 to 10.0.20.254."
   private = "is or includes a private address, which an outside party can't have."
+  one_range = "A device takes one address, or one range written first-last."
   refusals: List<(Text, Text, Text)> = [
+    (printer, "10.0.20.64/28", one_range),
+    (printer, "10.0.20.7, 10.0.20.8", one_range),
     (printer, "10.0.20.6", "That clashes with the file server (10.0.20.6)."),
     (printer, "10.0.20.255", office),
     (printer, "10.0.21.5", office),
@@ -41,6 +44,8 @@ test "a refusal changes nothing, says why and names what it clashes with" {
     (vlan, "20", "That clashes with the Office zone (VLAN 20)."),
     (vlan, "4095", "A VLAN is a whole number from 1 to 4094."),
     (vlan, "0", "A VLAN is a whole number from 1 to 4094."),
+    (subnet, "10.0.50.0/31", "A zone takes a subnet from /8 to /30, such as 10.0.20.0/24."),
+    (subnet, "10.0.50.0/33", "“10.0.50.0/33” needs a length after its slash, such as /24."),
     (subnet, "10.0.10.0/24", "That clashes with the Guest zone (10.0.8.0/22)."),
     (
       subnet,
@@ -65,6 +70,11 @@ test "a refusal changes nothing, says why and names what it clashes with" {
     (vendor, "10.9.9.9", "10.9.9.9 {private}"),
     (vendor, "8.0.0.0/6", "8.0.0.0/6 {private}"),
     (vendor, "1.1.1.1,", "A comma needs an entry on each side."),
+    (
+      "Address for IT support",
+      "127.0.0.1",
+      "“127.0.0.1” is or includes a reserved address. Those begin 0, 127, 169.254, or 224 and up.",
+    ),
   ]
 
   for (field, text, reason) in refusals {
@@ -93,6 +103,20 @@ test "a refused entry gives way to the saved one, and is reported if she has tur
   expect tab.is_visible(
     "Address for the printer is unchanged. That clashes with the office PC (10.0.20.10)."
   )
+}
+
+test "Escape and a reload each drop a number that's still being typed" {
+  tab = open_zones()
+  (subnet, printer) = ("Subnet for the Office zone", "Address for the printer")
+  tab.type(subnet, "10.0.21.0/24")
+  for key in ["escape", "tab"] { tab.press(key) }
+  expect (tab.value(subnet), tab.value(printer)) == ("10.0.20.0/24", "10.0.20.5")
+  expect tab.count(css(".toast")) == 0
+
+  tab.type(printer, "10.0.20.50")
+  tab.reload()
+  tab.click("Zones")
+  expect tab.value(printer) == "10.0.20.5"
 }
 
 test "two tabs can't give one address to two devices" {

@@ -163,3 +163,28 @@ test "the phones' numbers go with their service, and their carrier's stay" {
   expect try_addresses(tab, "198.51.100.65", "10.0.70.10")
     == ["the phone carrier", "unknown", "Blocked", "24"]
 }
+
+test "the bench says so when both ends are outside" {
+  tab = open_wired_hotel()
+  expect try_addresses(tab, "198.51.100.7", "8.8.8.8")
+    == ["the camera vendor", "the internet", "Blocked", "24"]
+  expect tab.is_visible(
+    "Both ends are outside, so this only applies if it's sent through the site."
+  )
+}
+
+test "a party with no address is taken for the internet, even across a separation in force" {
+  tab = open_wired_hotel()
+  tab.click("Zones")
+  enter(tab, "Address for the camera vendor", "")
+  tab.click("Separations")
+  tab.type("Never reach", "Camera vendor")
+  tab.click("Declare")
+  expect tab.texts(css(".separation:last-child :is(strong, small)"))
+    == ["Guests must never reach the camera vendor", "In force"]
+  expect try_addresses(tab, "10.0.9.1", "198.51.100.7")
+    == ["guests", "the internet", "Allowed", "5"]
+  expect tab.texts(css("#missing")) == [
+    "MISSING: an address for the camera vendor. A firewall would take the camera vendor for the internet.",
+  ]
+}

@@ -1,6 +1,6 @@
 // Tries each way of ending an entry. The buttons are read off the screen, so a new one is tried
 // too.
-import test_tabs { BrowserTab, css, role, wait }
+import test_tabs { BrowserTab, css, open_tab, role, wait }
 import ./page_helpers { enter, move, open_wired_hotel, saved_number, shown_warnings }
 import ./rules/devices { Device }
 
@@ -104,4 +104,48 @@ test "however an entry ends, its refusal is explained for long enough to read" {
   is_in_a_notice =
     tab.texts(css(".toast")).any(text => text.starts_with(field) and text.contains(reason))
   expect is_under_its_field or is_in_a_notice
+}
+
+const clash = "That clashes with the file server (10.0.20.6)."
+
+test "a refusal that a key ended gets a notice when she turns the page, but not if she changes site" {
+  tab = open_zones_beside(:refused_part)
+  enter(tab, "Address for the printer", "10.0.20.6")
+  tab.click(css("h1"))
+  expect tab.count(css(".toast")) == 0 and tab.count(css(".refused")) == 1
+  if each(true, false) {
+    tab.press_in("Next: Sheet and bench", "enter")
+    expect tab.texts(css(".toast > span")) == ["Address for the printer is unchanged. {clash}"]
+  } else {
+    for button in ["Sites", "Open Corner Café"] { tab.click(button) }
+    expect tab.count(css(".toast")) == 0
+  }
+
+  tab.click("Zones")
+  expect tab.count(css(".refused")) == 0
+}
+
+test "a click that's held for a refusal says both why it waits and why the entry was refused" {
+  set_time_limit(120s)
+  tab = open_zones_beside(:refused_part)
+  tab.type("Address for the printer", "10.0.20.6")
+  tab.tap("Fit “Printing by email” instead")
+  expect tab.texts(css(".toast > span")) == [
+    "Address for the printer wasn't saved. {clash}",
+    "That click only ended your entry. Check it, and pick again.",
+  ]
+}
+
+test "a remedy waits if another tab changes what it says while she's pressing it" {
+  set_time_limit(120s)
+  tab = open_zones_beside(:refused_part)
+  other = open_tab("/")
+  other.click("Zones")
+  remedy = "Give the printer its own zone"
+  tab.hover(remedy)
+  tab.pointer_down()
+  enter(other, "Address for the printer", "10.0.20.7")
+  tab.pointer_up()
+  expect tab.is_visible("Your entry changed what that does. Check it, and pick it again.")
+  expect tab.has_text(remedy, "The printer loses 10.0.20.7.")
 }

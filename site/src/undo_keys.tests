@@ -1,3 +1,4 @@
+import json
 import test_tabs { BrowserTab, css, open_tab }
 import ./page_helpers { copied_sheet, enter, open_wired_hotel, saved_desk, saved_site }
 import ./rules/samples
@@ -147,4 +148,37 @@ test "Ctrl+Shift+Z doesn't bring back a number that was typed before another tab
   for button in ["Sites", "Open Corner Café"] { other.click(button) }
   for key in ["ctrl+z", "ctrl+shift+z", "tab"] { tab.press(key) }
   expect tab.value("Address for IT support") == "" and saved_site(tab) == samples.cafe
+}
+
+test "text that was taken back doesn't come back in another site with the same plan" {
+  tab = open_tab("/")
+  tab.type("Site name", "Seaview Inn")
+  tab.press("ctrl+z")
+  twin = Site { ..samples.hotel, name: "Annex" }
+  tab.store(:local, "site", json.encode(twin))
+  tab.press("ctrl+shift+z")
+  expect tab.value("Site name") == "Annex" and saved_site(tab) == twin
+}
+
+test "a refused entry can be taken back and brought back after she has renamed the site" {
+  tab = open_wired_hotel()
+  tab.click("Zones")
+  enter(tab, printer, "10.0.20.6")
+  enter(tab, "Site name", "Seaview Inn")
+  tab.click(printer)
+  for (key, text) in [("ctrl+z", "10.0.20.5"), ("ctrl+shift+z", "10.0.20.6")] {
+    tab.press(key)
+    expect tab.value(printer) == text
+  }
+}
+
+test "once an exception is fitted and undone, Ctrl+Shift+Z redoes it and not her typing" {
+  tab = open_tab("/")
+  tab.click("Services")
+  tab.type("What it's for", "Rotas")
+  enter(tab, "Port", "9100")
+  for (key, is_fitted) in [("ctrl+z", true), ("ctrl+z", false), ("ctrl+shift+z", true)] {
+    tab.press(key)
+    expect tab.value("Port") == "631" and tab.is_visible("Remove Rotas") == is_fitted
+  }
 }

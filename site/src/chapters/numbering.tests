@@ -1,5 +1,7 @@
 import test_tabs { BrowserTab, css, open_tab }
-import ../page_helpers { copied_sheet, enter, open_wired_hotel, shown_warnings }
+import ../page_helpers {
+  copied_sheet, enter, open_wired_hotel, saved_number, saved_site, shown_warnings,
+}
 
 with test_tabs
 
@@ -117,6 +119,16 @@ test "Escape and a reload each drop a number that's still being typed" {
   tab.reload()
   tab.click("Zones")
   expect tab.value(printer) == "10.0.20.5"
+}
+
+test "a number that's still being typed is saved into the site that another tab has changed to" {
+  tab = open_zones()
+  tab.type("Address for IT support", "198.51.100.9")
+  other = open_tab("/")
+  for button in ["Sites", "Open Corner Café"] { other.click(button) }
+  tab.click(css("h1"))
+  expect saved_site(tab).name == "Corner Café"
+  expect saved_number(tab, :addresses(:it_support)) == "198.51.100.9"
 }
 
 test "two tabs can't give one address to two devices" {

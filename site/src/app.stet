@@ -5,17 +5,16 @@ import widgets/toasts
 import widgets/tooltips
 import ./bench { ConnectionForm, Trial }
 import ./chapters/keep_apart { SeparationsChapter }
-import ./chapters/numbering { repeat_refusal }
 import ./chapters/rule_sheet { RuleSheet }
 import ./chapters/services { ServicesChapter }
 import ./chapters/test_bench { Bench }
 import ./chapters/zones { ZonesChapter }
 import ./cover { Cover }
+import ./ending
 import ./figures/conflict { Conflict }
 import ./figures/overview { Overview }
 import ./job
 import ./manual { Chapter }
-import ./press
 import ./undo_keys { undo_or_redo }
 
 view Page() {
@@ -24,8 +23,8 @@ view Page() {
   <div
     class="manual"
     role="presentation"
-    on.pointerdown={press.begin()}
-    on.click={repeat_refusal(event)}
+    on.pointerdown={ending.begin_press()}
+    on.click={ending.finish_press(event)}
     on.keydown={undo_or_redo(event)}
   >
     <Cover/>

@@ -136,12 +136,15 @@ pub fn apply(changes: [Change], are_costs_shown: Bool = false) -> Bool {
   true
 }
 
-// Returns whether the entry loses any other number. One that's refused changes nothing.
-pub fn enter(slot: Slot, typed: Str) -> Bool fails Refusal {
+// Whether an entry cost any number but the one in its own slot.
+pub type Saved = without_losses | with_losses
+
+// An entry that's refused changes nothing.
+pub fn enter(slot: Slot, typed: Str) -> Saved fails Refusal {
   next = with_entry(@plan, slot, typed)
   lost = lost_between(@plan.numbers, next.numbers).filter(number => number.slot() != slot)
   if next != @plan { revise_plan(next, loss_warnings(lost)) }
-  not lost.is_empty()
+  if lost.is_empty() { :without_losses } else { :with_losses }
 }
 
 pub fn undo_step() {

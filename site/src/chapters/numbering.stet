@@ -1,43 +1,10 @@
 // The second half of chapter 3, where zones, devices and named parties are given their numbers.
-import widgets/shortcuts
-import widgets/toasts
+import ../ending { NumberField }
 import ../job
-import ../manual
-import ../press
 import ../rules/devices { Device, Zone }
-import ../rules/numbers { Lan, Slot, lan_of, lans_of, number_in }
-import ../rules/plan { Plan }
+import ../rules/numbers { Lan, lan_of, lans_of }
 import ../rules/survey { devices_in }
-import ../undo_keys { TextField }
-import ../wording { lan_noun, written }
-
-// The last entry, if it was refused. It stays in its field for her to mend.
-data Refused { slot: Slot, typed: Text, reason: Text, about: Plan }
-
-var refused: Refused? = none
-
-// After any other change, its reason might no longer be true.
-task forget_refusal {
-  run while @refused is some(entry) and entry.about != job.plan
-
-  @refused = none
-}
-
-// The click that ends an entry may also turn the page, before she has seen that it was refused.
-task report_hidden_refusal {
-  run while @refused is not none and manual.chapter != :zones
-
-  entry = @refused.take() else return
-  toasts.show("{slot_title(entry.slot)} is unchanged. {entry.reason}", kind: :error, duration: 10s)
-}
-
-// Short of that, it may cover the field, scroll away from it, or undo a step and so drop the entry.
-pub fn repeat_refusal(click: PointerEvent) {
-  some(:refusal(notice)) = press.bad_news_from(click) else return
-  if manual.chapter == :zones and focused_field() is none {
-    toasts.show(notice, kind: :error, duration: 10s)
-  }
-}
+import ../wording { lan_noun }
 
 pub view Numbering() {
   live present = devices_in(job.plan)
@@ -71,67 +38,4 @@ view ZoneBox(lan: Lan, members: [Device]) {
       <NumberField slot={:addresses(device)} label={device.label} hint="Address, or first-last"/>
     }
   </section>
-}
-
-// Nothing is saved as she types, since half of a subnet could cost its devices their addresses.
-view NumberField(slot: Slot, label: Str, hint: Str) {
-  var typed: Text? = none
-  live refusal: Refused? = if @refused is some(entry) and entry.slot == slot { entry } else { none }
-  live kept = number_in(job.plan.numbers, slot).map(written) else ""
-
-  fn submit() {
-    text = @typed.take() else return
-    has_lost = job.enter(slot, text) catch e {
-      @refused = Refused { slot, typed: text, reason: e.reason, about: job.plan }
-      press.note(:refusal("{slot_title(slot)} wasn't saved. {e.reason}"))
-      return
-    }
-
-    @refused = none
-    press.note(if has_lost { :loss } else { none })
-  }
-
-  fn hear(key: KeyEvent) {
-    match shortcuts.keys_of(key) else return {
-      "enter" => submit()
-      "escape" => (@typed, @refused) = (none, none)
-      else => return
-    }
-
-    key.prevent_default()
-  }
-
-  <label>
-    <span>{label}</span>
-    <TextField
-      class="number-field"
-      aria-label={slot_title(slot)}
-      aria-invalid={@refusal is not none}
-      autocomplete="off"
-      spellcheck="false"
-      placeholder={hint}
-      text={@typed else @refusal?.typed else @kept}
-      has_typing={@typed is not none or @refusal is not none}
-      on.type={@typed = value}
-      on.take_back={if @typed.take() is none { @refused = none }}
-      on.keydown={hear(event)}
-      on.blur={if focused_field() != slot_title(slot) { submit() }}
-    />
-  </label>
-  if @refusal is some(entry) {
-    <p class="refused" role="alert">"{entry.reason} Nothing has changed."</p>
-  }
-}
-
-// A field keeps the focus while she's in another window, where she may be looking its number up.
-fn focused_field() -> Text? {
-  Window.find(".number-field", "aria-label").first_where(((_, has_focus)) => has_focus)?.0
-}
-
-fn slot_title(slot: Slot) -> Text {
-  match slot {
-    :vlan(lan) => "VLAN for {lan_noun(lan)}"
-    :subnet(lan) => "Subnet for {lan_noun(lan)}"
-    :addresses(device) => "Address for {device.noun}"
-  }
 }

@@ -1,10 +1,9 @@
 // The remedies that are offered under the exploded view.
 import icons { Icon }
-import widgets/toasts
+import ../ending { CarefulButton }
 import ../job
 import ../manual
 import ../news { costs }
-import ../press
 import ../rules/catalog { alternative_to }
 import ../rules/changes { Change }
 import ../rules/network { Service }
@@ -83,29 +82,19 @@ view RemedyButton(draft: Draft, remedy: Remedy, outcome: Str, edit preview: Reme
   />
 }
 
-view Choice(icon: icons.Drawing, title: Str, detail: Str, warning: Str = "", on.choose, ...button) {
-  // A press saves any number that she was typing, so by the click the warning may have changed.
-  var warning_at_press: Text? = none
-
-  fn choose(click: PointerEvent) {
-    // The second half of a double click is ignored, since another choice may be under it by then.
-    if click.click_count > 1 { return }
-    if @warning_at_press.take() is some(seen) and seen != warning {
-      toasts.show("Your entry changed what that does. Check it, and pick it again.", duration: 7s)
-    } else if press.bad_news_from(click) is not none {
-      toasts.show("That click only ended your entry. Check it, and pick again.", duration: 7s)
-    } else {
-      on.choose()
-    }
-  }
-
-  <button
+view Choice(
+  icon: icons.Drawing,
+  title: Str,
+  detail: Str,
+  warning: Str = "",
+  on.choose,
+  ...CarefulButton,
+) {
+  <CarefulButton
     class="plain choice"
     aria-label={title}
-    aria-description={warning}
-    on.pointerdown={@warning_at_press = warning}
-    on.blur={@warning_at_press = none}
-    on.click={choose(event)}
+    warning={warning}
+    on.choose={on.choose()}
     ...
   >
     <Icon name={icon}/>
@@ -113,7 +102,7 @@ view Choice(icon: icons.Drawing, title: Str, detail: Str, warning: Str = "", on.
       <strong>{title}</strong><small>{detail}</small>
       if not warning.is_empty() { <small class="cuts">{warning}</small> }
     </span>
-  </button>
+  </CarefulButton>
 }
 
 fn order_for(remedy: [Change]) -> Text { capitalized(listed(remedy.map(change_order))) }

@@ -58,7 +58,7 @@ fn buttons_on(tab: BrowserTab, figure: Figure) -> List<Text> {
 }
 
 // Types an entry beside each figure, and ends it in each way.
-fn end_entry(field: Str, text: Str) -> BrowserTab {
+fn type_and_end(field: Str, text: Str) -> BrowserTab {
   figure = each(Figure.all)
   tab = open_zones_beside(figure)
   var endings = buttons_on(tab, figure).map(button => Ending.click(button))
@@ -79,7 +79,7 @@ fn end_entry(field: Str, text: Str) -> BrowserTab {
 
 test "however an entry ends, each address that it loses is still named a minute later" {
   set_time_limit(120s)
-  tab = end_entry("Subnet for the Office zone", "10.0.21.0/24")
+  tab = type_and_end("Subnet for the Office zone", "10.0.21.0/24")
   wait(1m)
   notices = shown_warnings(tab).join(" ")
   for (device, host) in [
@@ -96,7 +96,7 @@ test "however an entry ends, each address that it loses is still named a minute 
 test "however an entry ends, its refusal is explained for long enough to read" {
   set_time_limit(120s)
   (field, reason) = ("Address for the printer", "That clashes with the file server (10.0.20.6).")
-  tab = end_entry(field, "10.0.20.6")
+  tab = type_and_end(field, "10.0.20.6")
   wait(9s)
   is_under_its_field = tab.texts(css(".refused")) == ["{reason} Nothing has changed."]
     and tab.value(field) == "10.0.20.6"

@@ -2,7 +2,7 @@
 import icons { Icon }
 import ./job
 import ./site_picker { SitePicker }
-import ./undo_keys { TextField }
+import ./text_fields { TextField }
 
 pub view Cover() {
   var is_picking = false

@@ -9,7 +9,7 @@ import ./job
 import ./manual
 import ./rules/numbers { Slot, number_in }
 import ./rules/plan { Plan }
-import ./undo_keys { TextField }
+import ./text_fields { TextField }
 import ./wording { lan_noun, written }
 
 data Refused {

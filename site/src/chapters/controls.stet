@@ -2,7 +2,7 @@
 import ../bench { ConnectionForm }
 import ../rules/devices { Device }
 import ../rules/network { Protocol }
-import ../undo_keys { TiedField }
+import ../text_fields { TiedField }
 
 pub view DeviceField(label: Str, edit device: Device) {
   <label>

@@ -5,7 +5,7 @@ import ../job
 import ../manual
 import ../rules/catalog
 import ../rules/network { Service }
-import ../undo_keys { TiedField }
+import ../text_fields { TiedField }
 import ../wording { assurance, refusal }
 import ./controls { ConnectionFields }
 

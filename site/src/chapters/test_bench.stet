@@ -9,7 +9,7 @@ import ../rules/addresses { dotted }
 import ../rules/ends { End, whose }
 import ../rules/routes { find_route }
 import ../rules/separations { Separation }
-import ../undo_keys { TiedField }
+import ../text_fields { TiedField }
 import ../wording { connection_title, lan_noun }
 import ./controls { ConnectionFields, TrafficFields }
 

@@ -1,6 +1,7 @@
 // The band across the top, with the site's name and the ways to change to another site.
 import icons { Icon }
 import ./job
+import ./site_name
 import ./site_picker { SitePicker }
 import ./text_fields { TextField }
 
@@ -14,12 +15,12 @@ pub view Cover() {
         class="site-name"
         aria-label="Site name"
         maxlength="60"
-        text={job.name_in_field}
-        has_typing={job.is_renaming}
-        on.type={job.type_name(value)}
-        on.take_back={job.cancel_renaming()}
-        on.keydown.enter={job.finish_renaming()}
-        on.blur={job.finish_renaming()}
+        text={site_name.in_field}
+        has_typing={site_name.has_typing}
+        on.type={site_name.write(value)}
+        on.take_back={site_name.take_back()}
+        on.keydown.enter={site_name.finish()}
+        on.blur={site_name.finish()}
       />
       <button class="ghost" on.click={@is_picking = true}><Icon name={icons.hotel}/>"Sites"</button>
       <button

@@ -8,6 +8,7 @@ import widgets/dialog
 import ./drawing/illustration { Thumbnail }
 import ./job
 import ./manual
+import ./rescue
 import ./rules/devices { Device }
 import ./rules/samples
 import ./rules/sites { Site, read_site }
@@ -86,8 +87,8 @@ pub view SitePicker(on.close) {
 }
 
 view UnreadableSaves() {
-  var texts = job.unreadable_saves()
-  live other_tabs = storage.watch("site", on.outside_change: @texts = job.unreadable_saves())
+  var texts = rescue.unreadable_saves()
+  live other_tabs = storage.watch("site", on.outside_change: @texts = rescue.unreadable_saves())
 
   <ul class="entries" aria-label="Unreadable saves">
     for i, text in @texts key i {

@@ -5,6 +5,7 @@
 // click, and a refusal may be repeated in a notice.
 import widgets/shortcuts
 import widgets/toasts
+import ./edits
 import ./job
 import ./manual
 import ./rules/numbers { Slot, number_in }
@@ -102,7 +103,7 @@ fn is_in_number_field() -> Bool {
 }
 
 fn end_entry(slot: Slot, typed: Str) {
-  saved = job.enter(slot, typed) catch e {
+  saved = edits.enter(slot, typed) catch e {
     @refused = Refused { slot, typed, reason: e.reason, about: job.plan }
     @has_bad_news = true
     return

@@ -1,22 +1,14 @@
-// The site that's being worked on, which is saved in the browser. Other files can only change it
-// through the functions here.
+// The site that's being worked on, which is saved in the browser, and the steps that can be undone.
+// Other files can only change it through the functions here.
 import storage
 import extra/undo
-import widgets/toasts
 import ./bench { Sheet }
-import ./entry { Refusal, with_entry }
-import ./news { side_effects, warnings }
-import ./rules/changes { Change }
 import ./rules/desk { Desk, read_desk }
-import ./rules/numbers { Slot, lost_between }
 import ./rules/plan { Plan }
 import ./rules/samples
-import ./rules/separations { Separation }
 import ./rules/sites { Site }
 import ./rules/survey { ruled_out }
 import ./site_name
-import ./warning
-import ./wording { loss_warnings }
 
 var history = undo.History<Desk>.new(max_steps: 200)
 
@@ -45,10 +37,7 @@ fn revise(make_change: fn(edit Desk)) {
   @store.set(next)
 }
 
-fn revise_plan(next: Plan, cautions: [Text]) {
-  revise(it => it.plan = next)
-  warning.give(cautions, next)
-}
+pub fn revise_plan(next: Plan) { revise(it => it.plan = next) }
 
 pub fn open(other: Site) { revise(it => it.open(other)) }
 
@@ -58,35 +47,6 @@ pub fn discard(unwanted: Site) { revise(it => it.discard(unwanted)) }
 pub fn set_name(name: Str) { @store.set(Desk { ..@store.value, name }) }
 
 pub fn record_rename_from(earlier: Str) { @history.record(Desk { ..@store.value, name: earlier }) }
-
-pub fn declare(separation: Separation) { revise(it => it.plan.declare(separation)) }
-
-pub fn withdraw(separation: Separation) {
-  var next = copy @plan
-  next.withdraw(separation)
-  revise_plan(next, loss_warnings(lost_between(@plan.numbers, next.numbers)))
-}
-
-// Returns false, having changed nothing, if the changes would open a forbidden route.
-pub fn apply(changes: [Change], are_costs_shown: Bool = false) -> Bool {
-  var next = copy @plan
-  if not next.apply(changes) { return false }
-  effects = side_effects(@plan, next)
-  revise_plan(next, warnings(@plan, changes, are_costs_shown))
-  if not effects.is_empty() { toasts.show(effects.join(" "), duration: 7s) }
-  true
-}
-
-// Whether an entry cost any number but the one in its own slot.
-pub type Saved = without_losses | with_losses
-
-// An entry that's refused changes nothing.
-pub fn enter(slot: Slot, typed: Str) -> Saved fails Refusal {
-  next = with_entry(@plan, slot, typed)
-  lost = lost_between(@plan.numbers, next.numbers).filter(number => number.slot() != slot)
-  if next != @plan { revise_plan(next, loss_warnings(lost)) }
-  if lost.is_empty() { :without_losses } else { :with_losses }
-}
 
 pub fn undo_step() {
   var earlier = copy @store.value

@@ -1,4 +1,5 @@
 // Where the reader is in the manual. None of this is saved.
+import ./edits
 import ./job
 import ./rules/catalog
 import ./rules/changes { Change }
@@ -48,11 +49,11 @@ pub fn toggle_reach(device: Device) {
 
 // Makes the change if it's available, and otherwise shows why it isn't.
 pub fn request(change: Change) {
-  if not job.apply([change]) { show(:wish(:change(change))) }
+  if not edits.apply(change) { show(:wish(:change(change))) }
 }
 
 pub fn declare(separation: Separation) {
-  job.declare(separation)
+  edits.declare(separation)
   if job.plan.waiting.has(separation) { show(:wish(:separation(separation))) }
 }
 

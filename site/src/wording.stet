@@ -2,12 +2,9 @@
 import ./rules/addresses { Block, private_blocks }
 import ./rules/changes { Change }
 import ./rules/devices { Device }
-import ./rules/effects { Cuts }
-import ./rules/lists { distinct }
 import ./rules/network { Connection }
 import ./rules/numbers { Lan, Number }
 import ./rules/plan { Plan }
-import ./rules/renumbering { Renumbering }
 import ./rules/separations { Breach, Separation }
 import ./rules/survey { parties_getting_through }
 
@@ -54,7 +51,7 @@ pub fn written(number: Number) -> Text {
   }
 }
 
-fn written_blocks(blocks: [Block]) -> Text { blocks.map(block => "{block}").join(", ") }
+pub fn written_blocks(blocks: [Block]) -> Text { blocks.map(block => "{block}").join(", ") }
 
 pub fn private_subnets() -> List<Text> { private_blocks.map(block => "{block}") }
 
@@ -84,44 +81,6 @@ pub fn assurance(plan: Plan) -> Text {
 
 pub fn refusal(breach: Breach) -> Text {
   "Unavailable: {breach.separation.from.noun} could reach {breach.separation.to.noun}."
-}
-
-// The sentences that say what a move cuts. They read the same before it's made and just after.
-pub fn cut_warnings(cuts: Cuts) -> List<Text> {
-  var sentences = List<Text>()
-  for split in cuts.splits {
-    opening = if sentences.is_empty() { "This splits" } else { "It also splits" }
-    sentences.push("{opening} {split.moved.noun} from {nouns(split.left)}.")
-  }
-
-  if not cuts.splits.is_empty() {
-    sentences.push("Only fitted services will pass between them.")
-  }
-
-  if not cuts.stopped.is_empty() {
-    names = listed(cuts.stopped.map(service => "“{service.name}”"))
-    sentences.push(
-      "{names} {if cuts.stopped.size == 1 { "isn't" } else { "aren't" }} fitted, and will stop working."
-    )
-  }
-
-  sentences
-}
-
-pub fn renumbering_warning(change: Renumbering) -> Text {
-  verb = if change.device.is_plural { "go" } else { "goes" }
-  (from, to) = (written_blocks(change.from), written_blocks(change.to))
-  "{capitalized(change.device.noun)} {verb} from {from} to {to}."
-}
-
-// A sentence for each device and each zone that loses a number, with the devices first.
-pub fn loss_warnings(lost: [Number]) -> List<Text> {
-  ordered = lost.sorted_by(number => (number is not :addresses(_, _), number is :subnet(_, _)))
-  distinct(ordered.map(owner_of)).map(owner => {
-    theirs = ordered.filter(number => owner_of(number) == owner)
-    verb = if theirs[0] is :addresses(device, _) and device.is_plural { "lose" } else { "loses" }
-    "{capitalized(owner)} {verb} {listed(theirs.map(number_title))}."
-  })
 }
 
 pub fn owner_of(number: Number) -> Text {

@@ -1,5 +1,6 @@
 // Chapter 1, where separations are declared.
 import icons { Icon }
+import ../edits
 import ../job
 import ../manual
 import ../rules/devices { Device }
@@ -61,7 +62,7 @@ view SeparationRow(separation: Separation) {
       class="ghost icon small"
       aria-label="Withdraw: {@title}"
       data-tip="Withdraw"
-      on.click={job.withdraw(separation)}
+      on.click={edits.withdraw(separation)}
     >
       <Icon name={icons.x}/>
     </button>

@@ -1,9 +1,10 @@
 // The remedies that are offered under the exploded view.
 import icons { Icon }
+import ../edits
 import ../ending { CarefulButton }
 import ../job
 import ../manual
-import ../news { costs }
+import ../news { cost_warnings }
 import ../rules/catalog { alternative_to }
 import ../rules/changes { Change }
 import ../rules/network { Service }
@@ -54,13 +55,11 @@ view RemedyButton(draft: Draft, remedy: Remedy, outcome: Str, edit preview: Reme
   live goes_further =
     draft.partial_cuts().any(cut => cut.size < remedy.size and cut.all(step => remedy.has(step)))
   live others: List<Text> = if @goes_further { ["another route that isn't drawn"] } else { [] }
-  live warnings = costs(job.plan, draft.changes_for(remedy))
+  live warnings = cost_warnings(job.plan, draft.changes_for(remedy))
 
   fn choose() {
     @preview = []
-    if not job.apply(draft.changes_for(remedy), are_costs_shown: true) {
-      panic("an offered remedy is never refused")
-    }
+    edits.apply_remedy(draft.changes_for(remedy))
   }
 
   <Choice

@@ -1,5 +1,5 @@
-import json
 import test_tabs { css, open_tab }
+import ./page_helpers { open_site }
 import ./drawing/ring { Ring }
 import ./rules/catalog
 import ./rules/devices { Device }
@@ -54,8 +54,7 @@ fn crowded_site() -> Site {
 
 test "a site with every part fitted shows its whole sheet, and can still be mended" with test_tabs {
   set_time_limit(120s)
-  tab = open_tab("/")
-  tab.store(:local, "site", json.encode(crowded_site()))
+  tab = open_site(crowded_site())
   tab.click("Sheet and bench")
   expect tab.count(css(".note")) == 21 + 44 + 5 + 1  // Separations, needs, zones and the rest.
   tab.click("Separations")
@@ -77,8 +76,7 @@ test "no screen says that an option opens no forbidden route, unless every separ
   apart = Separation { from: :guests, to: each(Device.till, Device.internet) }
   var hotel = copy samples.hotel
   hotel.plan.declare(apart)
-  tab = open_tab("/")
-  tab.store(:local, "site", json.encode(hotel))
+  tab = open_site(hotel)
   tab.click("Services")
   tab.type("What it's for", "Rotas")
   tab.click("Why not? Guest printing")

@@ -1,7 +1,7 @@
 // Tries each way of ending an entry. The buttons are read off the screen, so a new one is tried
 // too.
 import test_tabs { BrowserTab, css, open_tab, role, wait }
-import ./page_helpers { enter, move, open_wired_hotel, saved_number, shown_warnings }
+import ./page_helpers { enter, move, open_sample, open_wired_hotel, saved_number, shown_warnings }
 import ./rules/devices { Device }
 
 with test_tabs
@@ -117,7 +117,7 @@ test "a refusal that a key ended gets a notice when she turns the page, but not 
     tab.press_in("Next: Sheet and bench", "enter")
     expect tab.texts(css(".toast > span")) == ["Address for the printer is unchanged. {clash}"]
   } else {
-    for button in ["Sites", "Open Corner Café"] { tab.click(button) }
+    open_sample(tab, "Corner Café")
     expect tab.count(css(".toast")) == 0
   }
 

@@ -1,5 +1,5 @@
-import json
 import test_tabs { css, open_tab }
+import ./page_helpers { saved_site }
 
 with test_tabs
 
@@ -34,7 +34,7 @@ test "at every keystroke, the sheet and the save have the name, and it's all one
     tab.type("Site name", typed)
     name = if typed.is_empty() { "Harbor View Hotel" } else { typed.trim() }
     expect tab.value("Site name") == typed
-    expect json.decode<Site>(tab.stored(:local, "site") else "").name == name
+    expect saved_site(tab).name == name
     expect tab.texts(css("#figure h2")) == ["Rule sheet {name}"]
   }
 

@@ -2,7 +2,7 @@ import test_tabs { css, open_tab, wait }
 import ./page_helpers {
   copied_sheet, enter, move, open_plan, open_wired_hotel, shown_warnings, try_addresses,
 }
-import ./rules/helpers { given, subnet_for }
+import ./rules/helpers { entered, given, subnet_for }
 import ./rules/samples
 import ./rules/separations { Separation }
 
@@ -129,12 +129,8 @@ test "a move names the numbers that it loses, and one Undo restores them" {
 }
 
 test "so does withdrawing the one separation that kept a device on site" {
-  var plan = Plan(samples.blank.plan.network, [Separation { from: :guests, to: :till }])
-  for number in [subnet_for(:own(:till), "10.0.0.0/30"), given(:till, "10.0.0.1")] {
-    expect plan.enter(number) is none
-  }
-
-  tab = open_plan(plan)
+  plan = Plan(samples.blank.plan.network, [Separation { from: :guests, to: :till }])
+  tab = open_plan(entered(plan, [subnet_for(:own(:till), "10.0.0.0/30"), given(:till, "10.0.0.1")]))
   tab.click("Withdraw: Guests must never reach the till")
   expect shown_warnings(tab) == ["The till loses 10.0.0.1. The till's own zone loses 10.0.0.0/30."]
   tab.click("Undo")

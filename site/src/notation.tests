@@ -3,7 +3,9 @@ import ./bench { Sheet }
 import ./sheet_reader { Reader, word_for }
 import ./rules/addresses { Address, private_blocks }
 import ./rules/ends { Logged }
-import ./rules/helpers { Builder, Pick, device, given, model_hops, network_of, ports, subnet_for }
+import ./rules/helpers {
+  Builder, Pick, device, entered, given, model_hops, network_of, ports, subnet_for,
+}
 import ./rules/catalog
 import ./rules/lists { distinct }
 import ./rules/network { PortNumber, Protocol, Service, tcp, udp }
@@ -302,12 +304,9 @@ test "they agree between every two edges of the wired hotel, with a port open to
     :move(:screens, :own),
     :fit(Service { name: "Signs", needs: [tcp(:internet, :screens, 443)] }),
   ])
-  for number in [
+  plan = entered(plan, [
     subnet_for(:own(:screens), "172.16.0.0/29"),
     given(:screens, "172.16.0.2-172.16.0.3"),
-  ] {
-    expect plan.enter(number) is none
-  }
-
+  ])
   expect_agreement_by_address(plan, edges_of(plan), [443, 53])
 }

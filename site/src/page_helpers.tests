@@ -7,17 +7,43 @@ import ./rules/plan { Plan }
 import ./rules/sites { Site }
 import ./wording { written }
 
+// Moves the test to Chromium, for its real focus, order of events and undo of text. A question
+// about the layout does that, since the simulated browser has none.
+pub fn use_chromium(tab: BrowserTab) { expect not tab.overflows_horizontally(css("html")) }
+
+pub fn open_sample(tab: BrowserTab, name: Str) {
+  tab.click("Sites")
+  tab.click("Open {name}")
+}
+
 pub fn open_wired_hotel() -> BrowserTab {
   tab = open_tab("/")
-  tab.click("Sites")
-  tab.click("Open Harbor View Hotel, as wired")
+  open_sample(tab, "Harbor View Hotel, as wired")
   tab
 }
 
-pub fn open_plan(plan: Plan) -> BrowserTab {
-  tab = open_tab("/")
-  tab.store(:local, "site", json.encode(Site { name: "Inn", plan }))
+pub fn open_wired_zones() -> BrowserTab {
+  tab = open_wired_hotel()
+  tab.click("Zones")
   tab
+}
+
+// The site comes as if from another tab, so a chapter that's already showing has to follow it.
+pub fn open_site(site: Site, chapter: Str? = none) -> BrowserTab {
+  tab = open_tab("/")
+  if chapter is some(title) { tab.click(title) }
+  tab.store(:local, "site", json.encode(site))
+  tab
+}
+
+pub fn open_plan(plan: Plan, chapter: Str? = none) -> BrowserTab {
+  open_site(Site { name: "Inn", plan }, chapter: chapter)
+}
+
+// The Sites dialog has to be showing.
+pub fn open_from_file(tab: BrowserTab, name: Str, contents: [u8]) {
+  tab.add_file(name, "application/json", contents)
+  tab.type(css("input[type=file]"), name)
 }
 
 pub fn saved_desk(tab: BrowserTab) -> Desk {

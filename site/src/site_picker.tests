@@ -1,5 +1,6 @@
 import json
 import test_tabs { BrowserTab, css, open_tab }
+import ./page_helpers { open_from_file, open_sample }
 import ./rules/helpers { link }
 import ./rules/network { Network }
 import ./rules/plan { Plan }
@@ -9,8 +10,7 @@ with test_tabs
 
 test "a new site has nothing on it, and blocks everything" {
   tab = open_tab("/")
-  tab.click("Sites")
-  tab.click("Open New site")
+  open_sample(tab, "New site")
   expect tab.count(css(".nothing")) == 2 and tab.count(css(".ruled-out")) == 0
   tab.click("Sheet and bench")
   expect tab.texts(css(".term")) == ["1", "BLOCK", "any", "any", "any"]
@@ -20,8 +20,7 @@ test "a new site has nothing on it, and blocks everything" {
 
 test "the inherited hostel's separations are settled one by one" {
   tab = open_tab("/")
-  tab.click("Sites")
-  tab.click("Open Old Mill Hostel, as inherited")
+  open_sample(tab, "Old Mill Hostel, as inherited")
   tab.click("Resolve: Guests must never reach the payment terminals")
   expect tab.texts(css(".device-name"))
     == ["Guests", "TV screens", "Front desk", "Payment terminals"]
@@ -41,13 +40,11 @@ test "a site that's saved to a file can be opened again, and another file change
   tab.click("Declare")
   tab.click("Sites")
   tab.click("Save to a file")
-  tab.add_file("hotel.json", "application/json", tab.downloads()[0].body)
-  tab.add_file("other.json", "application/json", "[]".bytes)
   tab.click("Open Corner Café")
   tab.click("Sites")
-  tab.type(css("input[type=file]"), "other.json")
+  open_from_file(tab, "other.json", "[]")
   expect tab.is_visible("That file isn't a saved site, so nothing has changed.")
-  tab.type(css("input[type=file]"), "hotel.json")
+  open_from_file(tab, "hotel.json", tab.downloads()[0].body)
   expect tab.value("Site name") == "Harbor View Hotel" and tab.count(css(".separation")) == 4
 }
 
@@ -71,9 +68,8 @@ test "an old save opens whole, from the browser's storage or from a file" {
     tab.store(:local, "site", old_hostel, is_heard: false)
     tab.reload()
   } else {
-    tab.add_file("hostel.json", "application/json", old_hostel)
     tab.click("Sites")
-    tab.type(css("input[type=file]"), "hostel.json")
+    open_from_file(tab, "hostel.json", old_hostel)
   }
 
   expect tab.value("Site name") == "Old Mill Hostel, as inherited"
@@ -105,8 +101,7 @@ test "her site can be got back after a look at a sample in another tab" {
   (first, second) = (open_tab("/"), open_tab("/"))
   first.type("Site name", "The Anchor")
   first.click("Declare")
-  second.click("Sites")
-  second.click("Open Corner Café")
+  open_sample(second, "Corner Café")
   first.click("Services")
   first.click("Fit Card payments")
   first.click("Undo")
@@ -120,14 +115,10 @@ test "her site can be got back after a look at a sample in another tab" {
 test "each site that she worked on is set aside, past a reload, until she reopens or discards it" {
   tab = open_tab("/")
   tab.click("Declare")
-  for name in ["Corner Café", "New site"] {
-    tab.click("Sites")
-    tab.click("Open {name}")
-  }
+  for name in ["Corner Café", "New site"] { open_sample(tab, name) }
 
   tab.click("Declare")
-  tab.click("Sites")
-  tab.click("Open Harbor View Hotel")
+  open_sample(tab, "Harbor View Hotel")
   tab.reload()
   tab.click("Sites")
   expect tab.texts(css(".set-aside strong")) == ["New site", "Harbor View Hotel"]
@@ -153,9 +144,8 @@ test "each site that she worked on is set aside, past a reload, until she reopen
 test "a file with a misspelled field is refused, and not opened without it" {
   field = each("zones", "services")
   tab = open_tab("/")
-  tab.add_file("hostel.json", "application/json", old_hostel.replace(field, field.upper_ascii()))
   tab.click("Sites")
-  tab.type(css("input[type=file]"), "hostel.json")
+  open_from_file(tab, "hostel.json", old_hostel.replace(field, field.upper_ascii()))
   expect tab.value("Site name") == "Harbor View Hotel"
   expect tab.is_visible("That file isn't a saved site, so nothing has changed.")
 }
@@ -171,23 +161,20 @@ test "a file that lacks its zones or its services is refused, and the open site 
   text = hostel_without(first, next)
   expect json.parse(text).at("plan").at("network").entries().count() == 1
   tab = open_tab("/")
-  tab.add_file("hostel.json", "application/json", text)
   tab.click("Sites")
-  tab.type(css("input[type=file]"), "hostel.json")
+  open_from_file(tab, "hostel.json", text)
   expect tab.value("Site name") == "Harbor View Hotel" and tab.stored(:local, "site") is none
   expect tab.is_visible("That file isn't a saved site, so nothing has changed.")
 }
 
 test "a file whose zones and services are empty opens" {
   tab = open_tab("/")
-  tab.click("Sites")
-  tab.click("Open New site")
+  open_sample(tab, "New site")
   tab.click("Sites")
   tab.click("Save to a file")
-  tab.add_file("new.json", "application/json", tab.downloads()[0].body)
   tab.click("Open Corner Café")
   tab.click("Sites")
-  tab.type(css("input[type=file]"), "new.json")
+  open_from_file(tab, "new.json", tab.downloads()[0].body)
   expect tab.value("Site name") == "New site"
 }
 
@@ -225,8 +212,7 @@ test "a site that lacks any field never opens, from a file or from the browser's
   tab.click("Sites")
   for i, text in damaged + [whole] {
     if source == "file" {
-      tab.add_file("{i}.json", "application/json", text)
-      tab.type(css("input[type=file]"), "{i}.json")
+      open_from_file(tab, "{i}.json", text)
     } else if source == "open site" {
       tab.store(:local, "site", text)
     } else {
@@ -246,8 +232,7 @@ test "of two sites with one name, Discard drops only the one in its row" {
   ] {
     tab.click("Services")
     tab.click(change)
-    tab.click("Sites")
-    tab.click("Open {next}")
+    open_sample(tab, next)
   }
 
   tab.click("Sites")

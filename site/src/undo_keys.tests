@@ -1,6 +1,9 @@
 import json
 import test_tabs { BrowserTab, css, open_tab }
-import ./page_helpers { copied_sheet, enter, open_wired_hotel, saved_desk, saved_site }
+import ./page_helpers {
+  copied_sheet, enter, open_sample, open_wired_hotel, open_wired_zones, saved_desk, saved_site,
+  use_chromium,
+}
 import ./rules/samples
 import ./rules/sites { Site }
 
@@ -8,12 +11,6 @@ with test_tabs
 
 const subnet = "Subnet for the Office zone"
 const printer = "Address for the printer"
-
-// Asking about the layout moves a test to Chromium, which has an undo of its own for text.
-fn in_chromium(take tab: BrowserTab) -> BrowserTab {
-  expect not tab.overflows_horizontally(css("html"))
-  tab
-}
 
 fn office_fields(tab: BrowserTab) -> List<Text> {
   devices = ["the printer", "the file server", "the office PC", "the front desk"]
@@ -25,7 +22,8 @@ const renumbered: List<Text> = ["10.0.21.0/24", "", "", "", ""]
 
 test "in Sites, Ctrl+Z brings back a discarded site, which then opens under its own name" {
   set_time_limit(120s)
-  tab = in_chromium(open_tab("/"))
+  tab = open_tab("/")
+  use_chromium(tab)
   enter(tab, "Site name", "Seaview Inn")
   for button in ["Sites", "Open Corner Café", "Sites", "Discard Seaview Inn"] { tab.click(button) }
   for (key, rows) in [("ctrl+z", 1), ("ctrl+shift+z", 0), ("ctrl+z", 1)] {
@@ -45,8 +43,8 @@ test "in Sites, Ctrl+Z brings back a discarded site, which then opens under its 
 test "in Sites, Ctrl+Z undoes a change of subnet, and its field shows that" {
   set_time_limit(120s)
   sample = copied_sheet(open_wired_hotel())
-  tab = in_chromium(open_wired_hotel())
-  tab.click("Zones")
+  tab = open_wired_zones()
+  use_chromium(tab)
   enter(tab, subnet, "10.0.21.0/24")
   tab.click("Sites")
   tab.press("ctrl+z")
@@ -59,8 +57,8 @@ test "in Sites, Ctrl+Z undoes a change of subnet, and its field shows that" {
 
 test "Ctrl+Z takes back a stray key, and then undoes the change of subnet, addresses and all" {
   set_time_limit(120s)
-  tab = in_chromium(open_wired_hotel())
-  tab.click("Zones")
+  tab = open_wired_zones()
+  use_chromium(tab)
   tab.type(subnet, "10.0.21.0/24")
   for key in ["tab", "1"] { tab.press(key) }
   expect tab.value(printer) == "1"
@@ -74,7 +72,8 @@ test "Ctrl+Z takes back a stray key, and then undoes the change of subnet, addre
 
 test "however often she presses Ctrl+Z, one site's old name never gets into another's" {
   set_time_limit(120s)
-  tab = in_chromium(open_tab("/"))
+  tab = open_tab("/")
+  use_chromium(tab)
   tab.click("Site name")
   for key in ["ctrl+a", "backspace"] { tab.press(key) }
   for letter in "Seaview Inn".chars {
@@ -98,12 +97,13 @@ test "however often she presses Ctrl+Z, one site's old name never gets into anot
 
 test "text that was taken back doesn't come back once another site is open" {
   set_time_limit(120s)
-  tab = in_chromium(open_tab("/"))
+  tab = open_tab("/")
+  use_chromium(tab)
   tab.type("Site name", "Seaview Inn")
   is_taken_back_first = each(true, false)
   if is_taken_back_first { tab.press("ctrl+z") }
   other = open_tab("/")
-  for button in ["Sites", "Open Corner Café"] { other.click(button) }
+  open_sample(other, "Corner Café")
   for key in ["ctrl+shift+z", "ctrl+z", "ctrl+shift+z", "tab"] {
     tab.press(key)
     expect tab.value("Site name") == "Corner Café" and saved_site(tab) == samples.cafe
@@ -112,8 +112,8 @@ test "text that was taken back doesn't come back once another site is open" {
 
 test "Ctrl+Z takes back a correction, then the refused entry, and only then a step" {
   set_time_limit(120s)
-  tab = in_chromium(open_wired_hotel())
-  tab.click("Zones")
+  tab = open_wired_zones()
+  use_chromium(tab)
   enter(tab, printer, "10.0.20.7")
   enter(tab, printer, "10.0.20.6")
   tab.press("0")
@@ -125,8 +125,8 @@ test "Ctrl+Z takes back a correction, then the refused entry, and only then a st
 
 test "while she's typing, Ctrl+Shift+Z redoes no step, and only brings back what she took back" {
   set_time_limit(120s)
-  tab = in_chromium(open_wired_hotel())
-  tab.click("Zones")
+  tab = open_wired_zones()
+  use_chromium(tab)
   enter(tab, subnet, "10.0.21.0/24")
   tab.press("ctrl+z")
   for button in ["Sheet and bench", "By address"] { tab.click(button) }
@@ -141,11 +141,11 @@ test "while she's typing, Ctrl+Shift+Z redoes no step, and only brings back what
 
 test "Ctrl+Shift+Z doesn't bring back a number that was typed before another tab changed site" {
   set_time_limit(120s)
-  tab = in_chromium(open_wired_hotel())
-  tab.click("Zones")
+  tab = open_wired_zones()
+  use_chromium(tab)
   tab.type("Address for IT support", "198.51.100.9")
   other = open_tab("/")
-  for button in ["Sites", "Open Corner Café"] { other.click(button) }
+  open_sample(other, "Corner Café")
   for key in ["ctrl+z", "ctrl+shift+z", "tab"] { tab.press(key) }
   expect tab.value("Address for IT support") == "" and saved_site(tab) == samples.cafe
 }
@@ -161,8 +161,7 @@ test "text that was taken back doesn't come back in another site with the same p
 }
 
 test "a refused entry can be taken back and brought back after she has renamed the site" {
-  tab = open_wired_hotel()
-  tab.click("Zones")
+  tab = open_wired_zones()
   enter(tab, printer, "10.0.20.6")
   enter(tab, "Site name", "Seaview Inn")
   tab.click(printer)

@@ -1,7 +1,7 @@
 // Types, undoes and changes site at random, in Chromium, and compares the page with a plain model.
 import random
 import test_tabs { BrowserTab, css }
-import ./page_helpers { open_wired_hotel, saved_desk, saved_number }
+import ./page_helpers { open_wired_hotel, saved_desk, saved_number, use_chromium }
 import ./rules/desk { Desk }
 
 with test_tabs
@@ -113,9 +113,7 @@ test "Ctrl+Z takes back her typing or does what Undo does, and the fields show w
   tab = open_wired_hotel()
   tab.reload()
   tab.click("Zones")
-
-  // Asking about the layout moves the test to Chromium, which has an undo of its own for text.
-  expect not tab.overflows_horizontally(css("html"))
+  use_chromium(tab)
   var model = Model { desk: saved_desk(tab) }
   for _ in 0..40 {
     field = Field.all[rng.below(Field.all.size)]

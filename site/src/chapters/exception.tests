@@ -1,8 +1,7 @@
-import json
 import test_tabs { BrowserTab, css, open_tab }
+import ../page_helpers { open_site, saved_site }
 import ../rules/network { Service, tcp, udp }
 import ../rules/samples
-import ../rules/sites { Site }
 
 with test_tabs
 
@@ -74,10 +73,6 @@ fn fill_in(tab: BrowserTab, entries: [Str; 5]) {
   }
 }
 
-fn saved_services(tab: BrowserTab) -> List<Service> {
-  json.decode<Site>(tab.stored(:local, "site") else "").plan.network.services
-}
-
 test "each exception is just what she typed, and keeps nothing of the one before" {
   tab = open_tab("/")
   tab.click("Services")
@@ -87,7 +82,7 @@ test "each exception is just what she typed, and keeps nothing of the one before
   tab.press_in("Port", "enter")
   fill_in(tab, [" Ring ", "Internet", "Phones", "udp", "1"])
   tab.click("Fit exception")
-  expect saved_services(tab)
+  expect saved_site(tab).plan.network.services
     == samples.hotel.plan.network.services + [
       Service { name: "Clock", needs: [udp(:heating, :internet, 123)] },
       Service { name: "Logs", needs: [tcp(:till, :cloud_office, 65535)] },
@@ -111,7 +106,7 @@ test "a remedy fits what's in the form, and not what she typed before" {
   expect tab.count(css(".choice")) == 0
   tab.click("See why not")
   tab.click("Give the printer its own zone")
-  expect saved_services(tab)
+  expect saved_site(tab).plan.network.services
     == samples.hotel.plan.network.services
       + [Service { name: "Discovery", needs: [udp(:guests, :printer, 5353)] }]
 }
@@ -129,8 +124,7 @@ test "a refused exception is forgotten once another tab takes its name" {
 }
 
 test "an exception straight across a waiting separation isn't called harmless" {
-  tab = open_tab("/")
-  tab.store(:local, "site", json.encode(samples.hostel))
+  tab = open_site(samples.hostel)
   tab.click("Services")
   fill_in(tab, ["Self checkout", "Guests", "Payment terminals", "tcp", "443"])
   expect tab.texts(css("#outlook"))

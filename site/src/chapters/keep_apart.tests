@@ -1,4 +1,5 @@
 import test_tabs { BrowserTab, css, open_tab }
+import ../page_helpers { open_sample, use_chromium }
 
 with test_tabs
 
@@ -49,8 +50,8 @@ test "a double click withdraws one separation, and not the one that takes its pl
   tab = open_tab("/")
   first = "Withdraw: Guests must never reach the payment terminals"
 
-  // Asking for a box moves the test to a real browser, where the rows shift under the pointer.
-  _ = tab.bounding_box(first)
+  // In a real browser, the rows shift under the pointer.
+  use_chromium(tab)
   tab.double_click(first)
   expect tab.count(css(".separation")) == 2
 }
@@ -71,8 +72,7 @@ test "a separation from the internet names each party that still gets through" {
   expect tab.count(css(".caveat")) == 0
   tab.click("Sheet and bench")
   expect tab.texts(css(".note")).has("{title}.")
-  tab.click("Sites")
-  tab.click("Open Old Mill Hostel, as inherited")
+  open_sample(tab, "Old Mill Hostel, as inherited")
   expect_in_force_with(tab, title, "But the camera vendor can still reach the cameras.")
   tab.click("Services")
   tab.click("Fit Video of forced doors")

@@ -1,18 +1,13 @@
 import test_tabs { BrowserTab, css, open_tab }
 import ../page_helpers {
-  copied_sheet, enter, open_wired_hotel, saved_number, saved_site, shown_warnings,
+  copied_sheet, enter, open_from_file, open_sample, open_wired_hotel, open_wired_zones,
+  saved_number, saved_site, shown_warnings, use_chromium,
 }
 
 with test_tabs
 
-fn open_zones() -> BrowserTab {
-  tab = open_wired_hotel()
-  tab.click("Zones")
-  tab
-}
-
 test "each zone with devices, each device on site and each named party has its fields" {
-  tab = open_zones()
+  tab = open_wired_zones()
   expect tab.texts(css(".box h3"))
     == ["Guest zone", "Office zone", "Payments zone", "Security zone", "Building zone", "Outside"]
   expect tab.count(css(".box input")) == 2 * 5 + 10 + 7
@@ -24,7 +19,7 @@ test "each zone with devices, each device on site and each named party has its f
 
 test "a refusal changes nothing, says why and names what it clashes with" {
   set_time_limit(120s)
-  tab = open_zones()
+  tab = open_wired_zones()
   saved = tab.stored(:local, "site")
   (printer, vendor) = ("Address for the printer", "Address for the camera vendor")
   (vlan, subnet) = ("VLAN for the Building zone", "Subnet for the Building zone")
@@ -88,7 +83,7 @@ test "a refusal changes nothing, says why and names what it clashes with" {
 }
 
 test "a refused entry gives way to the saved one, and is reported if she has turned the page" {
-  tab = open_zones()
+  tab = open_wired_zones()
   field = "Address for the printer"
   enter(tab, field, "10.0.20.6")
   tab.press("escape")
@@ -108,7 +103,7 @@ test "a refused entry gives way to the saved one, and is reported if she has tur
 }
 
 test "Escape and a reload each drop a number that's still being typed" {
-  tab = open_zones()
+  tab = open_wired_zones()
   (subnet, printer) = ("Subnet for the Office zone", "Address for the printer")
   tab.type(subnet, "10.0.21.0/24")
   for key in ["escape", "tab"] { tab.press(key) }
@@ -122,17 +117,17 @@ test "Escape and a reload each drop a number that's still being typed" {
 }
 
 test "a number that's still being typed is saved into the site that another tab has changed to" {
-  tab = open_zones()
+  tab = open_wired_zones()
   tab.type("Address for IT support", "198.51.100.9")
   other = open_tab("/")
-  for button in ["Sites", "Open Corner Café"] { other.click(button) }
+  open_sample(other, "Corner Café")
   tab.click(css("h1"))
   expect saved_site(tab).name == "Corner Café"
   expect saved_number(tab, :addresses(:it_support)) == "198.51.100.9"
 }
 
 test "two tabs can't give one address to two devices" {
-  (first, second) = (open_zones(), open_tab("/"))
+  (first, second) = (open_wired_zones(), open_tab("/"))
   second.click("Zones")
   first.type("Address for the printer", "10.0.20.7")
   enter(second, "Address for the office PC", "10.0.20.7")
@@ -141,7 +136,7 @@ test "two tabs can't give one address to two devices" {
 }
 
 test "a changed or cleared subnet names the addresses that it loses, and is one step to undo" {
-  tab = open_zones()
+  tab = open_wired_zones()
   enter(tab, "Subnet for the Office zone", "10.0.20.0/23")
   expect shown_warnings(tab).is_empty() and tab.value("Address for the office PC") == "10.0.20.10"
   enter(tab, "Subnet for the Office zone", "10.0.20.0/29")
@@ -158,7 +153,7 @@ test "a changed or cleared subnet names the addresses that it loses, and is one 
 }
 
 test "a changed subnet renumbers nothing, and its field keeps the focus and isn't refused" {
-  tab = open_zones()
+  tab = open_wired_zones()
   field = "Subnet for the Office zone"
   enter(tab, field, "10.0.21.0/24")
   expect shown_warnings(tab) == [
@@ -182,7 +177,7 @@ test "an address needs its subnet first, and an entry that changes nothing is no
 
 test "a number is kept past a reload, a change of site and a file, unless the file breaks a rule" {
   set_time_limit(120s)
-  tab = open_zones()
+  tab = open_wired_zones()
   tab.type("Address for the printer", "10.0.20.7")
   tab.click("Services")
   tab.reload()
@@ -197,20 +192,17 @@ test "a number is kept past a reload, a change of site and a file, unless the fi
 
   for button in ["Sites", "Save to a file", "Open Corner Café", "Sites"] { tab.click(button) }
   file = tab.downloads()[0].text()
-  tab.add_file("edited.json", "application/json", file.replace("10.0.20.7", "10.0.20.6"))
-  tab.add_file("saved.json", "application/json", file)
-  tab.type(css("input[type=file]"), "edited.json")
+  open_from_file(tab, "edited.json", file.replace("10.0.20.7", "10.0.20.6"))
   expect tab.is_visible("That file isn't a saved site, so nothing has changed.")
   expect tab.value("Site name") == "Corner Café"
-  tab.type(css("input[type=file]"), "saved.json")
+  open_from_file(tab, "saved.json", file)
   expect copied_sheet(tab) == sheet
 }
 
 test "an entry is saved when she goes to the next field, but not when she goes to another window" {
   set_time_limit(120s)
-  tab = open_zones()
-
-  // Asking about the layout moves the test to Chromium, which has the real focus.
+  tab = open_wired_zones()
+  use_chromium(tab)
   tab.resize(390, 800)
   expect not tab.overflows_horizontally(css("html"))
   tab.type("Subnet for the Office zone", "")
@@ -232,7 +224,7 @@ test "no amount of poking about breaks a site with numbers" {
 
 test "a click repeats the refusal of the entry that it ends in one notice, unless it's in a field" {
   set_time_limit(120s)
-  tab = open_zones()
+  tab = open_wired_zones()
   enter(tab, "Address for the office PC", "10.0.20.12")
   reason = "That clashes with the file server (10.0.20.6)."
   (target, notices) = each(

@@ -1,11 +1,10 @@
-import json
 import test_tabs { BrowserTab, css, open_tab }
+import ../page_helpers { open_plan }
 import ../rules/catalog
-import ../rules/helpers { Builder, given, subnet_for }
+import ../rules/helpers { Builder, entered, given, subnet_for }
 import ../rules/network { Network, Service, udp }
 import ../rules/plan { Plan }
 import ../rules/samples
-import ../rules/sites { Site }
 import ../sheet_reader { Reader }
 
 with test_tabs
@@ -37,13 +36,6 @@ test "the sheet can be copied and downloaded" {
   expect tab.downloads()[0].text() == sheet_text("Harbor View Hotel", samples.hotel.plan)
 }
 
-fn open_sheet_of(plan: Plan) -> BrowserTab {
-  tab = open_tab("/")
-  tab.click("Sheet and bench")
-  tab.store(:local, "site", json.encode(Site { name: "Inn", plan }))
-  tab
-}
-
 // Copies out what can be seen of the sheet, in the text file's layout.
 fn transcript(tab: BrowserTab) -> List<Text> {
   titles =
@@ -67,7 +59,7 @@ test "the screen has every line of the file, and the bench agrees with the scree
   seed = each(0..11)
   var builder = Builder(seed)
   plan = if seed < 8 { builder.plan() } else { builder.numbered_plan() }
-  tab = open_sheet_of(plan)
+  tab = open_plan(plan, chapter: "Sheet and bench")
   tab.click("Download")
   seen = transcript(tab)
   expect seen == without_padding(tab.downloads()[0].text())
@@ -98,16 +90,15 @@ fn longest_sheet() -> Plan {
 fn longest_numbered_sheet() -> Plan {
   var plan = longest_sheet()
   expect plan.apply([:move(:terminals, :own)])
-  expect plan.enter(subnet_for(:own(:terminals), "192.168.100.100/30")) is none
+  subnet = subnet_for(:own(:terminals), "192.168.100.100/30")
   ranges = List.filled_by(9, i => "203.10{i}.100.100-203.10{i}.100.200")
-  expect plan.enter(given(:card_processor, ranges.join(","))) is none
-  plan
+  entered(plan, [subnet, given(:card_processor, ranges.join(","))])
 }
 
 test "on paper the sheet is whole, with nothing cut off and no controls" {
   set_time_limit(120s)
   plan = if each(false, true) { longest_numbered_sheet() } else { longest_sheet() }
-  tab = open_sheet_of(plan)
+  tab = open_plan(plan, chapter: "Sheet and bench")
   tab.click("Copy")
   expect tab.is_visible("The rule sheet is copied.")
 
@@ -129,7 +120,7 @@ test "on paper the sheet is whole, with nothing cut off and no controls" {
 }
 
 test "on paper, a separation names the party that still gets through" {
-  tab = open_sheet_of(samples.hostel.plan)
+  tab = open_plan(samples.hostel.plan, chapter: "Sheet and bench")
   tab.set_printing(true)
   expect tab.texts(css(".note"))[0]
     == "The internet must never reach the cameras. But the camera vendor can still reach the cameras."

@@ -1,5 +1,7 @@
 import test_tabs { BrowserTab, css, open_tab, role }
-import ../page_helpers { copied_sheet, enter, open_wired_hotel, shown_warnings, try_addresses }
+import ../page_helpers {
+  copied_sheet, enter, move, open_wired_hotel, open_wired_zones, shown_warnings, try_addresses,
+}
 
 with test_tabs
 
@@ -134,7 +136,7 @@ test "a printer in its own zone is reached only at its new address, until it mov
     == ["a stranger in the printer's own zone", "the printer", "Allowed", "25"]
   expect tab.count(css(".note")) == 26 and tab.count(css("#missing")) == 0
 
-  for button in ["Zones", "Zone for the printer", role(:option, "Staff zone")] { tab.click(button) }
+  move(tab, "the printer", "Staff zone")
   expect shown_warnings(tab)
     == ["The printer loses 10.0.60.2. The printer's own zone loses VLAN 60 and 10.0.60.0/29."]
   enter(tab, "VLAN for the Staff zone", "60")
@@ -174,8 +176,7 @@ test "the bench says so when both ends are outside" {
 }
 
 test "a party with no address is taken for the internet, even across a separation in force" {
-  tab = open_wired_hotel()
-  tab.click("Zones")
+  tab = open_wired_zones()
   enter(tab, "Address for the camera vendor", "")
   tab.click("Separations")
   tab.type("Never reach", "Camera vendor")

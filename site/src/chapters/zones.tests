@@ -1,7 +1,6 @@
-import json
 import test_tabs { css, open_tab, role }
+import ../page_helpers { move, saved_site }
 import ../rules/samples
-import ../rules/sites { Site }
 
 with test_tabs
 
@@ -29,12 +28,9 @@ test "a zone that would complete a route is unavailable, and choosing it shows w
 
 test "a device can be added and taken off again, unless something uses it" {
   tab = open_tab("/")
-  tab.click("Zones")
-  tab.click("Zone for the till")
-  tab.click(role(:option, "Payments zone"))
+  move(tab, "the till", "Payments zone")
   expect tab.count(css(".seat")) == 15
-  tab.click("Zone for the till")
-  tab.click(role(:option, "Not on site"))
+  move(tab, "the till", "Not on site")
   expect tab.count(css(".seat")) == 14
   tab.click("Zone for the printer")
   expect tab.is_disabled(role(:option, "Not on site (in use)"))
@@ -48,7 +44,7 @@ test "a device goes to the zone that she picks, and nothing else changes" {
   for zone in Zone.all {
     tab.click(role(:option, zone.label))
     expected.zones[:phones] = zone
-    expect json.decode<Site>(tab.stored(:local, "site") else "").plan.network == expected
+    expect saved_site(tab).plan.network == expected
     tab.click("Zone for the phones")
     expect tab.texts(css("[role=option][aria-selected=true]")) == [zone.label]
   }

@@ -1,15 +1,13 @@
-import json
 import test_tabs { BrowserTab, css, open_tab, role, wait }
 import ../page_helpers {
-  copied_sheet, enter, move, open_plan, open_wired_hotel, saved_number, saved_site, shown_warnings,
-  try_addresses,
+  copied_sheet, enter, move, open_plan, open_sample, open_wired_hotel, open_wired_zones,
+  saved_number, saved_site, shown_warnings, try_addresses, use_chromium,
 }
 import ../rules/helpers { link }
 import ../rules/network { Network, tcp }
 import ../rules/plan { Plan }
 import ../rules/samples
 import ../rules/separations { Separation }
-import ../rules/sites { Site }
 
 with test_tabs
 
@@ -76,12 +74,7 @@ test "an alternative that's ruled out too isn't offered" {
   expect tab.count(css(".choice")) == 3
 }
 
-fn open_with_guests_kept_from_the_till(given: Network) -> BrowserTab {
-  plan = Plan(given, [Separation { from: :guests, to: :till }])
-  tab = open_tab("/")
-  tab.store(:local, "site", json.encode(Site { name: "Inn", plan }))
-  tab
-}
+const guests_from_till = Separation { from: :guests, to: :till }
 
 test "a refused move is offered remedies that take three concessions" {
   office = Network {
@@ -90,10 +83,8 @@ test "a refused move is offered remedies that take three concessions" {
     .with_device(:printer, :office)
     .with_device(:office_pc, :office)
     .with_device(:phones, :office)
-  tab = open_with_guests_kept_from_the_till(office)
-  tab.click("Zones")
-  tab.click("Zone for guests")
-  tab.click(role(:option, "Office zone Unavailable: see why"))
+  tab = open_plan(Plan(office, [guests_from_till]))
+  move(tab, "guests", "Office zone Unavailable: see why")
   rest = "give the office PC its own zone and give the phones their own zone"
   expect tab.texts(css(".choice strong"))
     == ["Give the printer its own zone, {rest}", "Give up “printer to till”, {rest}"]
@@ -111,7 +102,7 @@ test "a refused move is offered remedies that take three concessions" {
 test "two services with one name each have their own remedy" {
   editions =
     [link(:guests, :printer), link(:printer, :till)].map(it => Service { ..it, name: "Part" })
-  tab = open_with_guests_kept_from_the_till(Network { services: editions })
+  tab = open_plan(Plan(Network { services: editions }, [guests_from_till]))
   tab.click("Resolve: Guests must never reach the till")
   expect tab.texts(css(".choice strong")) == ["Give up “Part”", "Give up “Part”"]
   tab.click(css(".choice:last-of-type"))
@@ -139,9 +130,7 @@ test "a remedy that moves a device says what it cuts, and one that moves none do
 
 test "a refused move's remedies count that move too, and start from the zones as they are today" {
   tab = open_tab("/")
-  tab.click("Zones")
-  tab.click("Zone for guests")
-  tab.click(role(:option, "Office zone Unavailable: see why"))
+  move(tab, "guests", "Office zone Unavailable: see why")
   guests = "This splits guests from the TV screens."
   expect tab.texts(css(".choice strong"))
     == ["Give the front desk its own zone", "Give up “Charge from the front desk”"]
@@ -153,8 +142,7 @@ test "a refused move's remedies count that move too, and start from the zones as
 
 test "a step that cuts one route says what else it cuts" {
   tab = open_tab("/")
-  tab.click("Sites")
-  tab.click("Open Old Mill Hostel, as inherited")
+  open_sample(tab, "Old Mill Hostel, as inherited")
   tab.click("Resolve: Guests must never reach the payment terminals")
   step = "Give the TV screens their own zone"
   expect tab.has_text(step, "then shows the next route.")
@@ -188,7 +176,7 @@ test "a step that gives up a device's last service names its numbers too" {
   }
 
   services = [printing, link(:guests, :phones), link(:phones, :till)]
-  var plan = Plan(Network { services }, [Separation { from: :guests, to: :till }])
+  var plan = Plan(Network { services }, [guests_from_till])
   expect plan.enter(:vlan(:own(:printer), 7)) is none
   tab = open_plan(plan)
   tab.click("Resolve: Guests must never reach the till")
@@ -232,8 +220,7 @@ test "each remedy for a move gives the old and new addresses, and the device get
 
 test "a place is kept only by the remedy that moves its holder away" {
   set_time_limit(120s)
-  tab = open_wired_hotel()
-  tab.click("Zones")
+  tab = open_wired_zones()
   enter(tab, "Address for guests", "10.0.8.200")
   enter(tab, "Address for the front desk", "10.0.20.200")
   move(tab, "guests", "Office zone Unavailable: see why")
@@ -251,9 +238,7 @@ test "a place is kept only by the remedy that moves its holder away" {
 test "a click that also saves an entry never gives an address that the remedy hadn't shown" {
   set_time_limit(120s)
   tab = ask_to_move_the_recorder()
-
-  // Asking about the layout moves the test to Chromium, which has the real order of events.
-  expect not tab.overflows_horizontally(css("html"))
+  use_chromium(tab)
   (field, remedy) = ("Address for the video recorder", "Give up “Footage archive”")
   tab.type(field, "10.0.40.3")
   expect tab.has_text(remedy, "goes from 10.0.40.2 to 10.0.8.2.")
@@ -284,9 +269,7 @@ const recorder = "Address for the video recorder"
 
 const held = "That click only ended your entry. Check it, and pick again."
 
-// Asking about the layout moves the test to Chromium, which has the real order of events.
 fn pick(tab: BrowserTab, title: Str, is_tap: Bool) {
-  expect not tab.overflows_horizontally(css("html"))
   if is_tap { tab.tap(title) } else { tab.click(title) }
 }
 
@@ -294,6 +277,7 @@ test "a remedy waits for another click if the entry that it saves loses addresse
   set_time_limit(120s)
   sample = copied_sheet(open_wired_hotel())
   tab = ask_to_move_the_recorder()
+  use_chromium(tab)
   is_tap = each(false, true)
   tab.type("Subnet for the Office zone", "10.0.21.0/24")
   pick(tab, archive, is_tap)
@@ -306,6 +290,7 @@ test "a remedy waits for another click if the entry that it saves loses addresse
   expect saved_site(tab).plan.network == samples.wired_hotel.plan.network
   expect saved_number(tab, :subnet(:shared(:office))) == "10.0.21.0/24"
   expect tab.value(recorder) == "10.0.40.2"
+  expect not tab.overflows_horizontally(css("html"))
 
   pick(tab, archive, is_tap)
   expect tab.value(recorder) == "10.0.8.2"
@@ -339,6 +324,7 @@ test "a remedy doesn't wait if she has already ended the entry with a key" {
 test "a remedy waits for another click if the entry is refused, and that stays in its field" {
   set_time_limit(120s)
   tab = ask_to_move_the_recorder()
+  use_chromium(tab)
   is_tap = each(false, true)
   (field, typed, reason) = each(
     ("Address for the printer", "10.0.20.6", "That clashes with the file server (10.0.20.6)."),
@@ -356,6 +342,7 @@ test "a remedy waits for another click if the entry is refused, and that stays i
   expect tab.value(field) == typed
   expect tab.texts(css(".refused")) == ["{reason} Nothing has changed."]
   expect saved_site(tab) == samples.wired_hotel
+  expect not tab.overflows_horizontally(css("html"))
 
   pick(tab, archive, is_tap)
   expect tab.value(recorder) == "10.0.8.2" and tab.value(field) == saved
@@ -365,6 +352,7 @@ test "a remedy waits for another click if the entry is refused, and that stays i
 test "one click saves an entry that loses nothing, and applies the remedy" {
   set_time_limit(120s)
   tab = ask_to_move_the_recorder()
+  use_chromium(tab)
   typed = each("10.0.20.50", "")
   tab.type("Address for the printer", typed)
   pick(tab, archive, each(false, true))

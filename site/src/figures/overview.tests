@@ -1,5 +1,6 @@
 import json
 import test_tabs { css, open_tab }
+import ../page_helpers { open_site }
 import ../rules/catalog
 import ../rules/changes { Change }
 import ../rules/network { Service }
@@ -56,8 +57,7 @@ test "every part that's ruled out leads to its own route, whatever the fitted se
     })))
   }
 
-  tab = open_tab("/")
-  tab.store(:local, "site", json.encode(site))
+  tab = open_site(site)
   names = tab.texts(css(".ruled-out button"))
   expect not names.is_empty()
   for name in names {

@@ -38,6 +38,11 @@ pub fn given(owner: Device, text: Str) -> Number {
   :addresses(owner, text.split(',').list().map(block))
 }
 
+pub fn entered(take plan: Plan, numbers: [Number]) -> Plan {
+  for number in numbers { expect plan.enter(number) is none }
+  plan
+}
+
 // These are few, so that needs overlap, and some begin with the same digits as others.
 pub const ports: List<PortNumber> = [1, 44, 443, 65535]
 

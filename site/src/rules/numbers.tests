@@ -1,7 +1,7 @@
 import ./addresses { read_block }
 import ./catalog { service_named }
 import ./changes { Change }
-import ./helpers { given, subnet_for }
+import ./helpers { entered, given, subnet_for }
 import ./plan { Plan }
 import ./samples
 
@@ -26,11 +26,6 @@ fn emptied_by(before: Plan, changes: [Change]) -> List<Slot> {
   var after = copy before
   expect after.apply(changes)
   emptied(before, after)
-}
-
-fn entered(take plan: Plan, numbers: [Number]) -> Plan {
-  for number in numbers { expect plan.enter(number) is none }
-  plan
 }
 
 test "a zone takes a private subnet from /8 to /30" {

@@ -2,7 +2,7 @@ import random
 import ./addresses { dotted }
 import ./changes { Change }
 import ./devices { Zone }
-import ./helpers { Builder, given, subnet_for }
+import ./helpers { Builder, entered, given, subnet_for }
 import ./numbers { are_flawless, lost_between }
 import ./plan { Plan }
 import ./samples
@@ -10,9 +10,7 @@ import ./samples
 // The wired hotel with no separations, so that any move is available, and with these numbers too.
 fn hotel_with(numbers: [Number]) -> Plan {
   wired = samples.wired_hotel.plan
-  var plan = Plan(wired.network, [])
-  for number in wired.numbers + numbers { expect plan.enter(number) is none }
-  plan
+  entered(Plan(wired.network, []), wired.numbers + numbers)
 }
 
 fn addresses_of(plan: Plan, device: Device) -> List<Block> {
@@ -70,14 +68,12 @@ test "a place is free if its holder leaves in the same click, and not if two arr
 }
 
 test "a device brings its place from its own zone, even from the far end of the largest subnet" {
-  var plan = Plan(Network {}.with_device(:till, :own).with_device(:printer, :office), [])
-  for number in [
+  wired = Network {}.with_device(:till, :own).with_device(:printer, :office)
+  var plan = entered(Plan(wired, []), [
     subnet_for(:own(:till), "10.0.0.0/8"),
     subnet_for(:shared(:office), "192.168.0.0/16"),
     given(:till, "10.0.255.254"),
-  ] {
-    expect plan.enter(number) is none
-  }
+  ])
 
   expect address_after(plan, [:move(:till, :office)], :till) == "192.168.255.254"
   expect plan.enter(given(:till, "10.255.255.254")) is none

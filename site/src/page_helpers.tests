@@ -77,6 +77,12 @@ pub fn move(tab: BrowserTab, noun: Str, option: Str) {
   tab.click(role(:option, option))
 }
 
+pub fn ask_to_move_the_recorder() -> BrowserTab {
+  tab = open_wired_hotel()
+  move(tab, "the video recorder", "Guest zone Unavailable: see why")
+  tab
+}
+
 // Returns whose each address is, the verdict and the rule that's marked on the sheet.
 pub fn try_addresses(tab: BrowserTab, from: Str, to: Str, port: Str = "443") -> List<Text> {
   for button in ["Sheet and bench", "By address"] { tab.click(button) }

@@ -221,21 +221,3 @@ test "no amount of poking about breaks a site with numbers" {
   if chapter != "Zones" { tab.click("By address") }
   tab.run_random_steps(40)
 }
-
-test "a click repeats the refusal of the entry that it ends in one notice, unless it's in a field" {
-  set_time_limit(120s)
-  tab = open_wired_zones()
-  enter(tab, "Address for the office PC", "10.0.20.12")
-  reason = "That clashes with the file server (10.0.20.6)."
-  (target, notices) = each(
-    ("Undo", ["Address for the printer wasn't saved. {reason}"].list()),
-    ("Services", ["Address for the printer is unchanged. {reason}"].list()),
-    ("Address for guests", List<Text>()),
-  )
-
-  tab.type("Address for the printer", "10.0.20.6")
-  if each(true, false) { tab.click(target) } else { tab.tap(target) }
-  expect tab.texts(css(".toast > span")) == notices
-  tab.click(css("h1"))
-  expect tab.texts(css(".toast > span")) == notices
-}

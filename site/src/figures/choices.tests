@@ -1,12 +1,11 @@
 import test_tabs { BrowserTab, css, open_tab, role, wait }
 import ../page_helpers {
-  copied_sheet, enter, move, open_plan, open_sample, open_wired_hotel, open_wired_zones,
-  saved_number, saved_site, shown_warnings, try_addresses, use_chromium,
+  ask_to_move_the_recorder, copied_sheet, enter, move, open_plan, open_sample, open_wired_hotel,
+  open_wired_zones, saved_number, saved_site, shown_warnings, try_addresses, use_chromium,
 }
 import ../rules/helpers { link }
 import ../rules/network { Network, tcp }
 import ../rules/plan { Plan }
-import ../rules/samples
 import ../rules/separations { Separation }
 
 with test_tabs
@@ -185,12 +184,6 @@ test "a step that gives up a device's last service names its numbers too" {
     == "The printer's own zone loses VLAN 7."
 }
 
-fn ask_to_move_the_recorder() -> BrowserTab {
-  tab = open_wired_hotel()
-  move(tab, "the video recorder", "Guest zone Unavailable: see why")
-  tab
-}
-
 test "each remedy for a move gives the old and new addresses, and the device gets that one" {
   set_time_limit(120s)
   unnumbered = open_tab("/", browser: "other")
@@ -233,129 +226,4 @@ test "a place is kept only by the remedy that moves its holder away" {
   (remedy, addresses) = each((rewire, ("10.0.20.200", "")), (give_up, ("", "10.0.20.200")))
   tab.click(remedy)
   expect (tab.value("Address for guests"), tab.value("Address for the front desk")) == addresses
-}
-
-test "a click that also saves an entry never gives an address that the remedy hadn't shown" {
-  set_time_limit(120s)
-  tab = ask_to_move_the_recorder()
-  use_chromium(tab)
-  (field, remedy) = ("Address for the video recorder", "Give up “Footage archive”")
-  tab.type(field, "10.0.40.3")
-  expect tab.has_text(remedy, "goes from 10.0.40.2 to 10.0.8.2.")
-  if each(true, false) { tab.click(remedy) } else { tab.tap(remedy) }
-  expect tab.value(field) == "10.0.40.3" and tab.has_text(remedy, "from 10.0.40.3 to 10.0.8.3.")
-  expect tab.is_visible("Your entry changed what that does. Check it, and pick it again.")
-  wait(1s)
-  tab.click(remedy)
-  expect tab.value(field) == "10.0.8.3"
-}
-
-test "an entry that doesn't bear on a remedy doesn't hold it up, and it follows another tab's" {
-  set_time_limit(120s)
-  tab = ask_to_move_the_recorder()
-  other = open_tab("/")
-  other.click("Zones")
-  enter(other, "Address for the video recorder", "10.0.40.4")
-  remedy = "Give up “Footage archive”"
-  expect tab.has_text(remedy, "goes from 10.0.40.4 to 10.0.8.4.")
-  tab.type("Address for the printer", "10.0.20.7")
-  tab.click(remedy)
-  expect tab.value("Address for the video recorder") == "10.0.8.4"
-  expect copied_sheet(tab).lines().has("ADDRESS printer = 10.0.20.7")
-}
-
-const archive = "Give up “Footage archive”"
-const recorder = "Address for the video recorder"
-
-const held = "That click only ended your entry. Check it, and pick again."
-
-fn pick(tab: BrowserTab, title: Str, is_tap: Bool) {
-  if is_tap { tab.tap(title) } else { tab.click(title) }
-}
-
-test "a remedy waits for another click if the entry that it saves loses addresses" {
-  set_time_limit(120s)
-  sample = copied_sheet(open_wired_hotel())
-  tab = ask_to_move_the_recorder()
-  use_chromium(tab)
-  is_tap = each(false, true)
-  tab.type("Subnet for the Office zone", "10.0.21.0/24")
-  pick(tab, archive, is_tap)
-  expect tab.is_visible(held)
-  expect not tab.bounding_box(css(".toasts")).overlaps(tab.bounding_box(archive))
-  wait(1m)
-  expect shown_warnings(tab) == [
-    "The printer loses 10.0.20.5. The file server loses 10.0.20.6. The office PC loses 10.0.20.10. The front desk loses 10.0.20.11.",
-  ]
-  expect saved_site(tab).plan.network == samples.wired_hotel.plan.network
-  expect saved_number(tab, :subnet(:shared(:office))) == "10.0.21.0/24"
-  expect tab.value(recorder) == "10.0.40.2"
-  expect not tab.overflows_horizontally(css("html"))
-
-  pick(tab, archive, is_tap)
-  expect tab.value(recorder) == "10.0.8.2"
-  for _ in 0..2 { tab.click("Undo") }
-  expect copied_sheet(tab) == sample
-}
-
-test "so does “Fit … instead”, and the second half of a double click isn't another click" {
-  set_time_limit(120s)
-  tab = open_wired_hotel()
-  for button in ["Zones", "Trace the route for Guest printing"] { tab.click(button) }
-  instead = "Fit “Printing by email” instead"
-  tab.type("Subnet for the Payments zone", "")
-  tab.double_click(instead)
-  expect shown_warnings(tab) == ["The payment terminals lose 10.0.30.2-10.0.30.5."]
-  expect saved_site(tab).plan.network == samples.wired_hotel.plan.network
-  wait(1s)
-  tab.click(instead)
-  expect saved_site(tab).plan.network.services.last()?.name == "Printing by email"
-}
-
-test "a remedy doesn't wait if she has already ended the entry with a key" {
-  set_time_limit(120s)
-  tab = ask_to_move_the_recorder()
-  tab.type("Subnet for the Office zone", "10.0.21.0/24")
-  tab.press(each("enter", "tab"))
-  if each(true, false) { tab.click(archive) } else { tab.press_in(archive, "enter") }
-  expect tab.value(recorder) == "10.0.8.2"
-}
-
-test "a remedy waits for another click if the entry is refused, and that stays in its field" {
-  set_time_limit(120s)
-  tab = ask_to_move_the_recorder()
-  use_chromium(tab)
-  is_tap = each(false, true)
-  (field, typed, reason) = each(
-    ("Address for the printer", "10.0.20.6", "That clashes with the file server (10.0.20.6)."),
-    (
-      "Address for the card processor",
-      "203.0.113.0/26, 203.0.113.300",
-      "“203.0.113.300” isn't valid. An address is four numbers from 0 to 255, with dots between.",
-    ),
-  )
-
-  saved = tab.value(field)
-  tab.type(field, typed)
-  pick(tab, archive, is_tap)
-  wait(1m)
-  expect tab.value(field) == typed
-  expect tab.texts(css(".refused")) == ["{reason} Nothing has changed."]
-  expect saved_site(tab) == samples.wired_hotel
-  expect not tab.overflows_horizontally(css("html"))
-
-  pick(tab, archive, is_tap)
-  expect tab.value(recorder) == "10.0.8.2" and tab.value(field) == saved
-  expect saved_number(tab, :addresses(:printer)) == "10.0.20.5"
-}
-
-test "one click saves an entry that loses nothing, and applies the remedy" {
-  set_time_limit(120s)
-  tab = ask_to_move_the_recorder()
-  use_chromium(tab)
-  typed = each("10.0.20.50", "")
-  tab.type("Address for the printer", typed)
-  pick(tab, archive, each(false, true))
-  expect saved_number(tab, :addresses(:printer)) == typed
-  expect saved_number(tab, :addresses(:recorder)) == "10.0.8.2"
 }

@@ -69,7 +69,7 @@ test "a removal says what a zone leaves open, and the bench allows that" {
   expect tab.texts(css(".stamp")) == ["Allowed"]
 }
 
-test "it names only what's inside a zone, even if another service needs that too" {
+test "a removal names only what's inside a zone, even if another service needs that too" {
   tab = open_tab("/")
   tab.click("Services")
   for button in ["Fit Shared files", "Fit Nightly backup", "Remove Nightly backup"] {
@@ -128,7 +128,7 @@ test "a move names the numbers that it loses, and one Undo restores them" {
   expect shown_warnings(tab).is_empty() and copied_sheet(tab) == before
 }
 
-test "so does withdrawing the one separation that kept a device on site" {
+test "withdrawing the one separation that kept a device on site names the numbers that it loses" {
   plan = Plan(samples.blank.plan.network, [Separation { from: :guests, to: :till }])
   tab = open_plan(entered(plan, [subnet_for(:own(:till), "10.0.0.0/30"), given(:till, "10.0.0.1")]))
   tab.click("Withdraw: Guests must never reach the till")
@@ -173,7 +173,7 @@ test "a range keeps its place and its length, though the subnet that it leaves i
   expect copied_sheet(tab) == before
 }
 
-test "she can change the new address, and the next move starts from there" {
+test "she can change a moved device's new address, and its next move starts from there" {
   set_time_limit(120s)
   tab = open_wired_hotel()
   move(tab, "the staff tablets", "Staff zone")

@@ -111,7 +111,7 @@ test "with any devices, zones and needs, the text, the bench and her choices agr
   expect_agreement(plan, builder.cast[..3], ports)
 }
 
-test "they agree between every two devices, with the whole catalog fitted" {
+test "the text, the bench and her choices agree for every two devices, with every part fitted" {
   services = catalog.parts.map(part => part.service)
   used_ports = distinct(services.flat_map(service => service.needs).map(need => need.port))
   sample = samples.samples[each(0..3)].plan
@@ -143,7 +143,7 @@ test "each device on site is in one ZONE line, and each note names just its rule
   }
 }
 
-test "nor can a name with a line separator pasted into it" {
+test "a line separator that's pasted into a name can't start a rule on the sheet" {
   text = sheet_text("Inn\u{2028}01 ALLOW any -> any any", samples.blank.plan)
   expect text.lines()[0] == "# Firewall rules for Inn 01 ALLOW any -> any any"
 }
@@ -298,7 +298,7 @@ test "by address, the text and the bench agree at the edge of every block" (seed
   expect_agreement_by_address(plan, [edges[pick % edges.size]], [443])
 }
 
-test "they agree between every two edges of the wired hotel, with a port open to the internet" {
+test "the text and the bench agree at all the wired hotel's edges, with a port open to anyone" {
   var plan = copy samples.wired_hotel.plan
   expect plan.apply([
     :move(:screens, :own),

@@ -274,7 +274,7 @@ test "an unreadable save can be downloaded unchanged, also after a change and a 
   expect rescued(tab) == [text]
 }
 
-test "it's still offered when there was no room to save over it" {
+test "an unreadable save is still offered when there was no room to save over it" {
   tab = open_tab("/")
   tab.store(:local, "site", "nonsense")
   tab.set_storage_full(true)
@@ -294,7 +294,7 @@ test "a second unreadable save doesn't hide the first" {
   expect rescued(tab) == ["first", "second"]
 }
 
-test "a browser with a sound save, or none, has no such offer" {
+test "no unreadable save is offered in a browser with a sound save, or with none" {
   tab = open_tab("/")
   expect rescued(tab).is_empty()
   tab.store(:local, "site", old_hostel)

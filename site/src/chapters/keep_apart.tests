@@ -83,7 +83,7 @@ test "a separation from the internet names each party that still gets through" {
   )
 }
 
-test "so does one to the internet, and the bench still allows that party" {
+test "a separation to the internet names the party that's still reached, and the bench allows it" {
   tab = open_tab("/")
   tab.type("Starting from", "Payment terminals")
   tab.type("Never reach", "Internet")
@@ -99,7 +99,7 @@ test "so does one to the internet, and the bench still allows that party" {
   expect tab.texts(css(".stamp")) == ["Allowed"]
 }
 
-test "one that waits names nobody, until the notice that it's in force" {
+test "a waiting separation to the internet names no party, until the notice that it's in force" {
   tab = open_tab("/")
   tab.type("Starting from", "Printer")
   tab.type("Never reach", "Internet")

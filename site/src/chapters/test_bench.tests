@@ -27,7 +27,7 @@ test "each sample connection gets the verdict and the rule that the sheet gives 
   expect tab.texts(css("#way-round")) == ["Another port is open between them."]
 }
 
-test "the verdict follows the plan" {
+test "the bench's verdict follows the plan" {
   tab = open_tab("/")
   tab.click("Sheet and bench")
   expect tab.texts(css(".stamp")) == ["Blocked"]

@@ -101,7 +101,7 @@ test "whatever the page saves reads back, from a file or from the browser" (seed
   expect read_desk(json.encode(kept)) == kept and read_desk(json.encode(saved)) == Desk(saved)
 }
 
-test "so does a site with numbers" (seed: Int) {
+test "a saved site with numbers reads back, from a file or from the browser" (seed: Int) {
   var builder = Builder(seed)
   saved = Site { name: "Inn", plan: builder.numbered_plan() }
   kept = Desk { ..Desk(saved), set_aside: [Site { name: "Annex", plan: builder.numbered_plan() }] }

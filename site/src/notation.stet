@@ -1,4 +1,5 @@
-// Puts the rule sheet into plain notation, for the screen and for a text file.
+// Puts the rule sheet into plain notation, for the screen and for a text file. What a line means is
+// in notation/meaning.stet, and the steps that prove it are in notation/lemmas.stet.
 import fields
 import ./rules/addresses { Address, is_private }
 import ./rules/devices { Device, Zone }
@@ -15,6 +16,8 @@ import ./wording {
   caveat, lan_noun, listed, nouns, port_of, private_subnets, separation_title, written,
 }
 
+part notation/meaning, notation/lemmas
+
 pub data Line {
   number: Int,
   is_allowed: Bool,
@@ -26,59 +29,6 @@ pub data Line {
 }
 
 pub Line is fields.Fields
-
-// What a line means to someone who has only its words, and knows which zone each device is in.
-pub spec fn Line.speaks_of(self, network: Network, attempt: Connection) -> Bool {
-  denotes(@from, network, attempt.from)
-    and denotes(@to, network, attempt.to)
-    and covers_traffic(@traffic, attempt.protocol, attempt.port)
-}
-
-pub spec fn covers_traffic(word: Str, protocol: Protocol, port: PortNumber) -> Bool {
-  word == "any" or word == "{protocol.name}/{port}"
-}
-
-pub spec fn denotes(word: Str, network: Network, device: Device) -> Bool {
-  word == "any"
-    or word == token(device.label)
-    or (word == "any-outside" and device.is_outside)
-    or (not device.is_outside and word == lan_word(lan_of(network, device)))
-}
-
-// What a line means to a firewall, which has only the NET, ADDRESS and OUTSIDE lines to go by.
-pub spec fn Line.catches(self, numbers: [Number], logged: Logged) -> Bool {
-  includes(@from, numbers, logged.from)
-    and includes(@to, numbers, logged.to)
-    and covers_traffic(@traffic, logged.protocol, logged.port)
-}
-
-pub spec fn includes(word: Str, numbers: [Number], address: Address) -> Bool {
-  is_partys = any party: Device { party.is_outside and is_given(numbers, party, address) }
-  word == "any"
-    or (any device: Device {
-      word == token(device.label) and is_given(numbers, device, address)
-    })
-    or (any lan: Lan {
-      word == lan_word(lan) and is_in_subnet(numbers, lan, address)
-    })
-    or (word == "any-outside" and not is_private(address))
-    or (word == "internet" and not is_private(address) and not is_partys)
-}
-
-pub spec fn denotes_end(word: Str, network: Network, end: End) -> Bool {
-  match end {
-    :known(device) => denotes(word, network, device)
-    :stranger(lan) => word == "any" or word == lan_word(lan)
-    :unknown => word == "any"
-  }
-}
-
-pub spec fn Line.states(self, rule: Rule, network: Network) -> Bool {
-  @is_allowed == rule.allows()
-    and @verdict == (if rule.allows() { "ALLOW" } else { "BLOCK" })
-    and (every attempt: Connection { @speaks_of(network, attempt) == rule.matches(attempt) })
-    and (@from, @to, @traffic) == columns_of(rule)
-}
 
 pub fn lines_of(plan: Plan) -> List<Line> {
   claim result.size == write_sheet(plan).size
@@ -255,135 +205,4 @@ fn comment(words: Str) -> Text {
   }
 
   line
-}
-
-proof fn words_differ(device: Device, lan: Lan) {
-  claim token(device.label) != lan_word(lan)
-  claim lan_word(lan) != "any" and lan_word(lan) != "any-outside"
-  claim token(device.label) != "any" and token(device.label) != "any-outside"
-}
-
-proof fn zone_words_differ(lan: Lan, other: Lan) {
-  claim lan == other or lan_word(lan) != lan_word(other)
-}
-
-proof fn each_word_has_one_meaning(network: Network, device: Device) {
-  spec home = lan_of(network, device)
-  claim every named: Device {
-    denotes(token(named.label), network, device) == (device == named)
-  }
-
-  claim every lan: Lan {
-    denotes(lan_word(lan), network, device) == (not device.is_outside and home == lan)
-  }
-
-  claim denotes("any-outside", network, device) == device.is_outside
-
-  words_differ(device, home)
-  prove every named: Device {
-    denotes(token(named.label), network, device) == (device == named)
-  } by {
-    words_differ(named, home)
-  }
-
-  prove every lan: Lan {
-    denotes(lan_word(lan), network, device) == (not device.is_outside and home == lan)
-  } by {
-    words_differ(device, lan)
-    zone_words_differ(lan, home)
-  }
-}
-
-proof fn each_word_fits_just_its_ends(network: Network, end: End) {
-  claim every named: Device {
-    denotes_end(token(named.label), network, end) == (end == :known(named))
-  }
-
-  claim every lan: Lan {
-    denotes_end(lan_word(lan), network, end)
-      == (end == :stranger(lan)
-        or (end is :known(device) and not device.is_outside and lan_of(network, device) == lan))
-  }
-
-  claim denotes_end("any-outside", network, end) == (end is :known(device) and device.is_outside)
-
-  if end is :known(device) {
-    each_word_has_one_meaning(network, device)
-  } else {
-    home = if end is :stranger(lan) { lan } else { Lan.shared(:own) }
-    words_differ(:internet, home)
-    prove every named: Device { not denotes_end(token(named.label), network, end) } by {
-      words_differ(named, home)
-    }
-
-    prove every lan: Lan {
-      denotes_end(lan_word(lan), network, end) == (end == :stranger(lan))
-    } by {
-      zone_words_differ(lan, home)
-    }
-  }
-}
-
-// The lines above the rules give an address just the words that its owner has.
-proof fn an_address_has_its_owners_words(plan: Plan, address: Address, word: Str) {
-  claim includes(word, plan.numbers, address)
-    == denotes_end(word, plan.network, whose(plan.numbers, address))
-
-  end = whose(plan.numbers, address)
-  if end is :known(owner) and is_given(plan.numbers, owner, address) {
-    an_address_is_where_its_owner_is(plan, address, owner)
-  }
-
-  prove every lan: Lan {
-    if is_in_subnet(plan.numbers, lan, address) { is_private(address) }
-  }
-
-  prove every lan: Lan {
-    every other: Lan {
-      if is_in_subnet(plan.numbers, lan, address) and is_in_subnet(plan.numbers, other, address) {
-        lan == other
-      }
-    }
-  }
-}
-
-pub proof fn a_line_catches_just_what_its_rule_matches(
-  plan: Plan,
-  line: Line,
-  rule: Rule,
-  logged: Logged,
-) {
-  require rule.fits(plan.network) and line.states(rule, plan.network)
-
-  spec from = whose(plan.numbers, logged.from)
-  spec to = whose(plan.numbers, logged.to)
-  claim line.catches(plan.numbers, logged)
-    == rule.matches_ends(from, to, logged.protocol, logged.port)
-
-  an_address_has_its_owners_words(plan, logged.from, line.from)
-  an_address_has_its_owners_words(plan, logged.to, line.to)
-  if (from, to) is (:known(source), :known(target)) {
-    attempt = Connection { from: source, to: target, protocol: logged.protocol, port: logged.port }
-    prove line.speaks_of(plan.network, attempt) == rule.matches(attempt)
-  } else {
-    only_wide_rules_name_strangers(plan.network, rule, from, to, logged)
-  }
-}
-
-proof fn only_wide_rules_name_strangers(
-  network: Network,
-  rule: Rule,
-  from: End,
-  to: End,
-  logged: Logged,
-) {
-  require rule.fits(network) and (from is not :known(_) or to is not :known(_))
-
-  spec words = columns_of(rule)
-  claim rule.matches_ends(from, to, logged.protocol, logged.port)
-    == (denotes_end(words.0, network, from) and denotes_end(words.1, network, to))
-  claim if rule.matches_ends(from, to, logged.protocol, logged.port) { words.2 == "any" }
-
-  each_word_fits_just_its_ends(network, from)
-  each_word_fits_just_its_ends(network, to)
 }

@@ -110,7 +110,7 @@ fn outside_lines(plan: Plan) -> List<Text> {
     "except {private_subnets().join(", ")}"
   }
 
-  parties = Device.all.filter(device => device.is_outside and device != :internet)
+  parties = Device.all.filter(device => device.is_named_party())
   [
     "OUTSIDE any-outside = every address {extent}",
     "OUTSIDE internet = any-outside except {parties.map(party => token(party.label)).join(", ")}",

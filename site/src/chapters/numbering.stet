@@ -21,7 +21,7 @@ pub view Numbering() {
   }
   <section class="box">
     <h3 class="swatch tint-outside">"Outside"</h3>
-    for party in Device.all.filter(device => device.is_outside and device != :internet) {
+    for party in Device.all.filter(device => device.is_named_party()) {
       <NumberField slot={:addresses(party)} label={party.label} hint="Addresses, ranges, subnets"/>
     }
   </section>

@@ -27,6 +27,9 @@ pub table Device   | label: Str          | noun: Str               | is_plural: 
   internet         | "Internet"          | "the internet"          | false           | true
 }
 
+// An outside party with a name, and so with addresses of its own. The internet is everyone else.
+pub fn Device.is_named_party(self) -> Bool { @is_outside and self != :internet }
+
 // Whether a rule for traffic from this device also lets in traffic from `source`. A port that's
 // open to the internet is open to every outside party, since they're on the internet too.
 pub fn Device.stands_for(self, source: Device) -> Bool {

@@ -45,11 +45,7 @@ pub fn Slot.exists_in(self, network: Network, separations: [Separation]) -> Bool
     :vlan(lan) | :subnet(lan) => Device.all.any(
       device => lan_of(network, device) == lan and is_on_site(network, separations, device)
     )
-    :addresses(device) => if device.is_outside {
-      device != :internet
-    } else {
-      is_on_site(network, separations, device)
-    }
+    :addresses(device) => device.is_named_party() or is_on_site(network, separations, device)
   }
 }
 

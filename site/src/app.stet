@@ -3,12 +3,13 @@ import icons { Icon }
 import widgets/tabs
 import widgets/toasts
 import widgets/tooltips
-import ./bench { ConnectionForm, Trial }
+import ./bench { Trial }
 import ./chapters/keep_apart { SeparationsChapter }
 import ./chapters/rule_sheet { RuleSheet }
 import ./chapters/services { ServicesChapter }
 import ./chapters/test_bench { Bench }
 import ./chapters/zones { ZonesChapter }
+import ./connection_form { ConnectionForm }
 import ./cover { Cover }
 import ./ending
 import ./figures/conflict { Conflict }

@@ -1,85 +1,43 @@
 // The connection that's on the bench. Its verdict is read off the same rules that the sheet shows.
-import ./entry { Refusal, typo_reason }
+import ./connection_form { ConnectionForm, bad_port }
 import ./notation { Line, a_line_catches_just_what_its_rule_matches, lines_of }
-import ./rules/addresses { Address, read_address }
-import ./rules/devices { Device }
+import ./rules/addresses { read_address }
 import ./rules/ends { Logged, whose }
 import ./rules/lists { distinct }
-import ./rules/network { Connection, PortNumber, Protocol, Service, tcp }
+import ./rules/network { Connection, tcp }
 import ./rules/numbers { Number }
 import ./rules/plan { Plan }
 import ./rules/sheet { Rule, first_match, is_chosen, stays_in_own_zone, write_sheet }
 import ./rules/soundness { is_given }
+import ./wording { typo_reason }
 
-// The port is kept as it was typed, so that a half-typed one has no verdict and not a stale one.
-pub data ConnectionForm { from: Device, to: Device, protocol: Protocol = :tcp, port: Text }
+// All that's on the bench. Its ends are the form's two devices, or else the two addresses. Either
+// way, the protocol and the port are the form's.
+pub data Trial {
+  form: ConnectionForm,
+  is_by_address: Bool = false,
+  from_address: Text = "",
+  to_address: Text = "",
+}
 
-pub fn ConnectionForm.connection(self) -> Connection? {
-  spec typed = parsed_int(@port.trim()) else 0
-  claim (result is none) == (@from == @to or typed < 1 or typed > 65535)
-  claim if result is some(made) {
-    made.from == @from and made.to == @to and made.protocol == @protocol and made.port == typed
+// A trial by address is a connection as a log would give it, or else has a problem to tell her of.
+pub type ByAddress = logged(Logged) | problem(Text)
+
+pub fn Trial.by_address(self) -> ByAddress {
+  if @from_address.is_blank() or @to_address.is_blank() {
+    return :problem("Enter two addresses, as from a log.")
   }
 
-  if @from == @to { return none }
-  Connection { from: @from, to: @to, protocol: @protocol, port: try @port_number() }
-}
-
-fn ConnectionForm.port_number(self) -> PortNumber? { PortNumber.of(try @port.trim().to_int()) }
-
-pub fn ConnectionForm.exception(self, name: Str) -> Service? {
-  claim (result is none) == (@connection() is none)
-  claim if result is some(service) {
-    service.name == name.trim() and service.needs is [need] and need == @connection()
-  }
-
-  Service { name: name.trim(), needs: [try @connection()] }
-}
-
-// What to say when there's no connection.
-pub fn ConnectionForm.problem(self) -> Text {
-  if @from == @to { "Choose two different devices." } else { bad_port }
-}
-
-const bad_port = "Enter a port from 1 to 65535."
-
-// All that's on the bench. The two ways to give its ends share the protocol and the port.
-pub data Trial { form: ConnectionForm, is_by_address: Bool = false, from: Text = "", to: Text = "" }
-
-pub fn Trial.logged(self) -> Logged fails Refusal {
-  if @from.is_blank() or @to.is_blank() {
-    fail Refusal { reason: "Enter two addresses, as from a log." }
-  }
-
-  (from, to) = (address_in(@from), address_in(@to))
-  if from == to { fail Refusal { reason: "Enter two different addresses." } }
-  port = @form.port_number() else fail Refusal { reason: bad_port }
-  Logged { from, to, protocol: @form.protocol, port }
-}
-
-pub fn Trial.problem(self) -> Text? {
-  _ = @logged() catch refusal { return refusal.reason }
-  none
-}
-
-fn address_in(text: Str) -> Address fails Refusal {
-  read_address(text) catch typo { fail Refusal { reason: typo_reason(text, typo) } }
+  from = read_address(@from_address) catch e { return :problem(typo_reason(@from_address, e)) }
+  to = read_address(@to_address) catch e { return :problem(typo_reason(@to_address, e)) }
+  if from == to { return :problem("Enter two different addresses.") }
+  port = @form.port_number() else return :problem(bad_port)
+  :logged(Logged { from, to, protocol: @form.protocol, port })
 }
 
 pub fn Trial.deciding_line(self, sheet: Sheet) -> Line? {
   if not @is_by_address { return sheet.deciding_line(try @form.connection()) }
-  sheet.line_for_logged(@logged() catch _ { return none })
-}
-
-pub fn form_for(attempt: Connection) -> ConnectionForm {
-  claim attempt.from == attempt.to or result.connection() == attempt
-
-  ConnectionForm {
-    from: attempt.from,
-    to: attempt.to,
-    protocol: attempt.protocol,
-    port: "{attempt.port}",
-  }
+  if @by_address() is :logged(logged) { sheet.line_for_logged(logged) } else { none }
 }
 
 // The rules that the bench searches, and the line that's shown for each.

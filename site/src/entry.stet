@@ -1,8 +1,10 @@
 // Reads what she types into a number's field, and says why it's refused.
-import ./rules/addresses { Block, Typo, dotted, read_block }
+import ./rules/addresses { Block, dotted, read_block }
 import ./rules/numbers { Flaw, Number, Slot, Vlan }
 import ./rules/plan { Plan }
-import ./wording { capitalized, lan_noun, listed, number_title, owner_of, private_subnets }
+import ./wording {
+  capitalized, lan_noun, listed, number_title, owner_of, private_subnets, typo_reason,
+}
 
 pub data Refusal { reason: Text }
 
@@ -36,19 +38,6 @@ fn block_in(text: Str) -> Block fails Refusal {
   }
 
   read_block(text) catch typo { fail Refusal { reason: typo_reason(text, typo) } }
-}
-
-pub fn typo_reason(text: Str, typo: Typo) -> Text {
-  fault: Text = match typo {
-    :not_an_address => "isn't valid. An address is four numbers from 0 to 255, with dots between."
-    :leading_zeros => "has a leading zero, which some firewalls read as another number."
-    :backward => "ends before it starts."
-    :bad_prefix => "needs a length after its slash, such as /24."
-    :not_first(subnet) => "isn't written from the subnet's first address, as {subnet} is."
-    :reserved => "is or includes a reserved address. Those begin 0, 127, 169.254, or 224 and up."
-  }
-
-  "“{text.trim()}” {fault}"
 }
 
 fn flaw_reason(flaw: Flaw) -> Text {

@@ -1,5 +1,5 @@
 // The sentences that more than one part of the page uses.
-import ./rules/addresses { Block, private_blocks }
+import ./rules/addresses { Block, Typo, private_blocks }
 import ./rules/changes { Change }
 import ./rules/devices { Device }
 import ./rules/network { Connection }
@@ -53,13 +53,22 @@ pub fn written(number: Number) -> Text {
 
 pub fn written_blocks(blocks: [Block]) -> Text { blocks.map(block => "{block}").join(", ") }
 
+pub fn typo_reason(text: Str, typo: Typo) -> Text {
+  fault: Text = match typo {
+    :not_an_address => "isn't valid. An address is four numbers from 0 to 255, with dots between."
+    :leading_zeros => "has a leading zero, which some firewalls read as another number."
+    :backward => "ends before it starts."
+    :bad_prefix => "needs a length after its slash, such as /24."
+    :not_first(subnet) => "isn't written from the subnet's first address, as {subnet} is."
+    :reserved => "is or includes a reserved address. Those begin 0, 127, 169.254, or 224 and up."
+  }
+
+  "“{text.trim()}” {fault}"
+}
+
 pub fn private_subnets() -> List<Text> { private_blocks.map(block => "{block}") }
 
 pub fn port_of(connection: Connection) -> Text { "{connection.protocol.name}/{connection.port}" }
-
-pub fn connection_title(connection: Connection) -> Text {
-  "{connection.from.label} → {connection.to.label}, {port_of(connection)}"
-}
 
 // What a change does, as an order: "give the printer its own zone".
 pub fn change_order(change: Change) -> Text {
@@ -79,7 +88,7 @@ pub fn assurance(plan: Plan) -> Text {
   "It breaks no separation in force, but isn't checked against any that wait."
 }
 
-pub fn refusal(breach: Breach) -> Text {
+pub fn why_unavailable(breach: Breach) -> Text {
   "Unavailable: {breach.separation.from.noun} could reach {breach.separation.to.noun}."
 }
 

@@ -1,5 +1,5 @@
 // The fields that several chapters share.
-import ../bench { ConnectionForm }
+import ../connection_form { ConnectionForm }
 import ../rules/devices { Device }
 import ../rules/network { Protocol }
 import ../text_fields { TiedField }

@@ -1,12 +1,12 @@
 // The form for a service that the catalog doesn't have.
 import unicode
-import ../bench { ConnectionForm }
+import ../connection_form { ConnectionForm }
 import ../job
 import ../manual
 import ../rules/catalog
 import ../rules/network { Service }
 import ../text_fields { TiedField }
-import ../wording { assurance, refusal }
+import ../wording { assurance, why_unavailable }
 import ./controls { ConnectionFields }
 
 // These outlast the view, so that she can look at another chapter halfway through.
@@ -55,7 +55,7 @@ pub view NewException() {
     <ConnectionFields form={edit @form}/>
     <footer>
       <p id="outlook" class="muted" role="status">
-        {@problem else @breach.map(refusal) else assurance(job.plan)}
+        {@problem else @breach.map(why_unavailable) else assurance(job.plan)}
       </p>
       <button class="primary" disabled={@problem is not none}>
         if @breach is none { "Fit exception" } else { "See why not" }

@@ -5,7 +5,7 @@ import ../manual
 import ../rules/catalog { Section }
 import ../rules/lists { distinct }
 import ../rules/network { Service }
-import ../wording { port_of, refusal }
+import ../wording { port_of, why_unavailable }
 import ./exception { NewException }
 
 pub view ServicesChapter() {
@@ -69,7 +69,7 @@ view ServiceRow(service: Service, purpose: Str = "") {
       if not purpose.is_empty() { <small>{purpose}</small> }
       for line in openings(service) { <small class="opening">{line}</small> }
       if job.unavailable.get(service) is some(breach) {
-        <small class="reason">{refusal(breach)}</small>
+        <small class="reason">{why_unavailable(breach)}</small>
       }
     </div>
     <button

@@ -1,16 +1,18 @@
 // Chapter 4's left-hand page, where connections are tried against the sheet.
 import icons { Icon }
-import ../bench { Trial, form_for, sample_connections }
+import ../bench { Trial, sample_connections }
+import ../connection_form { form_for }
 import ../drawing/illustration { Thumbnail }
 import ../job
 import ../manual
 import ../notation { Line }
 import ../rules/addresses { dotted }
-import ../rules/ends { End, whose }
+import ../rules/ends { End, Logged, whose }
+import ../rules/network { Connection }
 import ../rules/routes { find_route }
 import ../rules/separations { Separation }
 import ../text_fields { TiedField }
-import ../wording { connection_title, lan_noun }
+import ../wording { lan_noun, port_of }
 import ./controls { ConnectionFields, TrafficFields }
 
 pub view Bench(edit trial: Trial) {
@@ -31,10 +33,12 @@ pub view Bench(edit trial: Trial) {
     if @trial.is_by_address {
       <div class="pair">
         <label>
-          "From address" <TiedField autocomplete="off" spellcheck="false" text={edit @trial.from}/>
+          "From address"
+          <TiedField autocomplete="off" spellcheck="false" text={edit @trial.from_address}/>
         </label>
         <label>
-          "To address" <TiedField autocomplete="off" spellcheck="false" text={edit @trial.to}/>
+          "To address"
+          <TiedField autocomplete="off" spellcheck="false" text={edit @trial.to_address}/>
         </label>
         <TrafficFields form={edit @trial.form}/>
       </div>
@@ -43,7 +47,10 @@ pub view Bench(edit trial: Trial) {
     }
     <div class="reading" id="reading" role="status">
       if @trial.is_by_address {
-        <LoggedReading trial={@trial}/>
+        match @trial.by_address() {
+          :logged(logged) => <LoggedReading logged={logged}/>
+          :problem(reason) => <p>{reason}</p>
+        }
       } else if @trial.form.connection() is some(attempt) {
         <Reading
           from={:known(attempt.from)}
@@ -72,10 +79,11 @@ pub view Bench(edit trial: Trial) {
   </ul>
 }
 
-view LoggedReading(trial: Trial) {
-  if trial.problem() is some(reason) { <p>{reason}</p> }
+fn connection_title(connection: Connection) -> Text {
+  "{connection.from.label} → {connection.to.label}, {port_of(connection)}"
+}
 
-  logged = trial.logged() catch _ { return }
+view LoggedReading(logged: Logged) {
   (from, to) = (whose(job.plan.numbers, logged.from), whose(job.plan.numbers, logged.to))
 
   <p class="whose">"From {dotted(logged.from)}: "<strong>{end_noun(from)}</strong></p>

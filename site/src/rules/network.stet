@@ -2,7 +2,7 @@
 import ./devices { Device, Zone }
 
 pub type Protocol = tcp | udp
-pub type PortNumber = Int where 1 <= it <= 65535, "Enter a port from 1 to 65535."
+pub type PortNumber = Int where 1 <= it <= 65535
 
 // One device opening a connection to another. The replies count as part of it.
 pub data Connection { from: Device, to: Device, protocol: Protocol, port: PortNumber }

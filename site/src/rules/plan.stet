@@ -6,10 +6,10 @@ import ./numbers { Flaw, Number, Slot, are_flawless, flaw_in, still_fitting, sti
 import ./renumbering { places_kept }
 import ./routes { is_route }
 import ./separations { Breach, Separation, find_breach, keeps, keeps_all }
-import ./soundness {
-  are_sound, a_sound_number_meets_no_other, those_that_fit_are_sound, those_that_outlast_are_sound,
-  those_that_arrive_are_sound, order_of_separations_is_no_matter, is_well_formed, is_won, may_enter,
-  outlasts,
+import ./soundness { are_sound, is_well_formed, is_won, may_enter, outlasts }
+import ./soundness_lemmas {
+  a_sound_number_meets_no_other, order_of_separations_is_no_matter, those_that_arrive_are_sound,
+  those_that_fit_are_sound, those_that_outlast_are_sound,
 }
 
 // Other files can't write these fields, so no handler can make a plan that breaks the claims.

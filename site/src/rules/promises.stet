@@ -1,18 +1,142 @@
-// What the installer can count on, worded from her side. Nothing here runs: it's all proved.
+// What the installer can count on, worded from her side. Nothing here runs: it's all proved. The
+// subjects are those of "What's proved" in README.md.
 import ./addresses { Address, Block, is_private }
-import ./changes { Change, after_changes, changes_add_up, is_made, is_outcome }
+import ./changes { Change, after_changes, changes_add_up, is_made }
 import ./concessions { concessions_only_take_away, hops_after }
 import ./devices { Device, Zone }
 import ./effects { Leftover, cuts_of, leftovers_of, names }
 import ./network { Connection, Network, Service }
 import ./numbers { Lan, Number, Vlan, lan_of, lost_between }
 import ./plan { Plan }
-import ./remedies { Draft, Remedy, Wish, grants, is_fair, is_mended }
+import ./remedies { Draft, Remedy, Wish, grants }
 import ./renumbering { Renumbering, renumbered_between }
 import ./routes { is_route }
 import ./separations { Separation, closing_hops_breaks_nothing, keeps_all }
 import ./sheet { is_needed, permits, write_sheet }
-import ./soundness { is_given, is_in_subnet, is_same_place, only_a_shared_zone_has_a_place }
+import ./soundness { is_given, is_in_subnet, is_same_place }
+import ./soundness_lemmas { only_a_shared_zone_has_a_place }
+
+// ---- Separations and routes ----
+
+pub proof fn a_move_changes_just_that_device(before: Network, device: Device, zone: Zone) {
+  spec after = after_changes(before, [:move(device, zone)])
+  claim device.is_outside or after.zone_of(device) == zone
+  claim differs_only_at(before, after, device)
+}
+
+pub proof fn unplugging_changes_just_that_device(before: Network, device: Device) {
+  spec after = after_changes(before, [:unplug(device)])
+  claim not after.zones.has(device)
+  claim differs_only_at(before, after, device)
+}
+
+spec fn differs_only_at(before: Network, after: Network, device: Device) -> Bool {
+  identical(after.services, before.services)
+    and (every other: Device {
+      other == device or after.zones.get(other) == before.zones.get(other)
+    })
+}
+
+pub proof fn removing_a_service_is_never_refused(plan: Plan, service: Service) {
+  claim plan.breach_after([:give_up(service)]) is none
+
+  after = after_changes(plan.network, [:give_up(service)])
+  closing_hops_breaks_nothing(plan.network, after, plan.in_force)
+}
+
+pub proof fn unplugging_is_never_refused(plan: Plan, device: Device) {
+  claim plan.breach_after([:unplug(device)]) is none
+
+  after = after_changes(plan.network, [:unplug(device)])
+  closing_hops_breaks_nothing(plan.network, after, plan.in_force)
+}
+
+// ---- Remedies ----
+
+// This makes the same calls as a remedy's button. It isn't a lemma, since `apply` edits the plan,
+// so it returns a Bool that only the prover reads.
+pub fn a_remedy_is_accepted_and_grants_the_wish(
+  plan: Plan,
+  wish: Wish,
+  remedy: Remedy,
+) -> ProofOnly<Bool> {
+  claim result
+
+  draft = Draft(plan, wish)
+  if not draft.remedies().has(remedy) { return proof_only(true) }
+  changes = draft.changes_for(remedy)
+  outcome = after_changes(copy plan.network, changes)
+  checked = after_changes(copy draft.network, remedy)
+  proof changes_add_up(plan.network, draft.wanted, draft.network, remedy)
+  proof concessions_only_take_away(draft.network, remedy)
+  proof hops_after(draft.network, remedy, outcome)
+  proof hops_after(draft.network, remedy, checked)
+  proof closing_hops_breaks_nothing(checked, outcome, draft.separations)
+  prove if wish is :separation(_) { keeps_all(outcome, plan.in_force) } by {
+    closing_hops_breaks_nothing(plan.network, outcome, plan.in_force)
+  }
+
+  prove grants(outcome, draft.wanted)
+
+  var mended = copy plan
+  is_accepted = mended.apply(changes)
+  proof_only(
+    is_accepted and is_granted(mended, wish) and mended.network.has_no_hop_beyond(draft.network)
+  )
+}
+
+spec fn is_granted(plan: Plan, wish: Wish) -> Bool {
+  match wish {
+    :change(change) => is_made(plan.network, change)
+    :separation(separation) => plan.in_force.has(separation) or not plan.has(separation)
+  }
+}
+
+// This does the same for a step's button.
+pub fn a_first_step_is_accepted(plan: Plan, wish: Wish, step: Remedy) -> ProofOnly<Bool> {
+  claim result
+
+  draft = Draft(plan, wish)
+  if not draft.first_steps().has(step) { return proof_only(true) }
+  changes = draft.changes_for(step)
+  outcome = after_changes(copy plan.network, changes)
+  proof hops_after(plan.network, changes, outcome)
+  proof closing_hops_breaks_nothing(plan.network, outcome, plan.in_force)
+
+  var narrowed = copy plan
+  is_accepted = narrowed.apply(changes)
+  proof_only(is_accepted)
+}
+
+pub proof fn a_refused_move_has_a_remedy(plan: Plan, device: Device, zone: Zone) {
+  require plan.breach_after([:move(device, zone)]) is not none
+  claim not Draft(plan, :change(:move(device, zone))).remedies().is_empty()
+
+  // At worst, the device is left alone in its zone, with no services.
+  alone = Network {}.with_device(device, zone)
+  prove grants(alone, [:move(device, zone)])
+  prove every apart in plan.in_force { apart.from != apart.to } by {
+    prove not is_route(plan.network, [apart.from], apart.from, apart.to)
+  }
+
+  prove keeps_all(alone, plan.in_force)
+}
+
+pub proof fn a_waiting_separation_has_a_remedy(plan: Plan, separation: Separation) {
+  require plan.waiting.has(separation) and separation.from != separation.to
+  claim not Draft(plan, :separation(separation)).remedies().is_empty()
+
+  prove keeps_all(Network {}, [separation])
+}
+
+// This is what the page says when it has no remedy to offer.
+pub proof fn a_service_with_no_remedy_crosses_a_separation_by_itself(plan: Plan, service: Service) {
+  require plan.breach_after([:fit(service)]) is not none
+  require Draft(plan, :change(:fit(service))).remedies().is_empty()
+  claim not keeps_all(Network { services: [service] }, plan.in_force)
+}
+
+// ---- The sheet and the bench ----
 
 // An intruder who hops from each of these devices to the next, by any connections that the sheet
 // permits, never ends up across a separation.
@@ -59,31 +183,17 @@ pub proof fn fitted_services_work(plan: Plan, service: Service) {
   claim every need in service.needs { permits(write_sheet(plan), need) }
 }
 
-pub proof fn removing_a_service_leaves_the_others_working(
+// Fitting a service opens what it needs, and nothing else.
+pub proof fn a_service_opens_only_its_needs(
   before: Plan,
   after: Plan,
-  removed: Service,
-  other: Service,
+  service: Service,
+  attempt: Connection,
 ) {
-  require identical(after.network, after_changes(before.network, [:give_up(removed)]))
-  require before.network.services.has(other) and other != removed
-  claim every need in other.needs { permits(write_sheet(after), need) }
-  claim not after.network.services.has(removed)
-
-  fitted_services_work(after, other)
-}
-
-pub proof fn removing_a_service_is_never_refused(plan: Plan, service: Service) {
-  claim plan.breach_after([:give_up(service)]) is none
-
-  after = after_changes(plan.network, [:give_up(service)])
-  closing_hops_breaks_nothing(plan.network, after, plan.in_force)
-}
-
-pub proof fn a_move_changes_just_that_device(before: Network, device: Device, zone: Zone) {
-  spec after = after_changes(before, [:move(device, zone)])
-  claim device.is_outside or after.zone_of(device) == zone
-  claim differs_only_at(before, after, device)
+  require identical(after.network, after_changes(before.network, [:fit(service)]))
+  require attempt.from != attempt.to or identical(after.numbers, before.numbers)
+  claim permits(write_sheet(after), attempt)
+    == (permits(write_sheet(before), attempt) or service.needs.any(need => need.covers(attempt)))
 }
 
 // A move never blocks a connection without naming its two ends. Between any two that it names,
@@ -104,6 +214,20 @@ pub proof fn a_move_cuts_just_what_it_says(
     == (is_named and not is_needed(after.network, attempt))
 }
 
+pub proof fn removing_a_service_leaves_the_others_working(
+  before: Plan,
+  after: Plan,
+  removed: Service,
+  other: Service,
+) {
+  require identical(after.network, after_changes(before.network, [:give_up(removed)]))
+  require before.network.services.has(other) and other != removed
+  claim every need in other.needs { permits(write_sheet(after), need) }
+  claim not after.network.services.has(removed)
+
+  fitted_services_work(after, other)
+}
+
 // A removed service's connection is still allowed just if she's told so, or another service needs
 // it.
 pub proof fn a_removal_leaves_open_just_what_it_says(
@@ -120,118 +244,7 @@ pub proof fn a_removal_leaves_open_just_what_it_says(
   claim permits(write_sheet(after), need) == (is_named or is_needed(after.network, need))
 }
 
-pub proof fn unplugging_changes_just_that_device(before: Network, device: Device) {
-  spec after = after_changes(before, [:unplug(device)])
-  claim not after.zones.has(device)
-  claim differs_only_at(before, after, device)
-}
-
-spec fn differs_only_at(before: Network, after: Network, device: Device) -> Bool {
-  identical(after.services, before.services)
-    and (every other: Device {
-      other == device or after.zones.get(other) == before.zones.get(other)
-    })
-}
-
-pub proof fn unplugging_is_never_refused(plan: Plan, device: Device) {
-  claim plan.breach_after([:unplug(device)]) is none
-
-  after = after_changes(plan.network, [:unplug(device)])
-  closing_hops_breaks_nothing(plan.network, after, plan.in_force)
-}
-
-// Fitting a service opens what it needs, and nothing else.
-pub proof fn a_service_opens_only_its_needs(
-  before: Plan,
-  after: Plan,
-  service: Service,
-  attempt: Connection,
-) {
-  require identical(after.network, after_changes(before.network, [:fit(service)]))
-  require attempt.from != attempt.to or identical(after.numbers, before.numbers)
-  claim permits(write_sheet(after), attempt)
-    == (permits(write_sheet(before), attempt) or service.needs.any(need => need.covers(attempt)))
-}
-
-// This is what the page says when it has no remedy to offer.
-pub proof fn a_service_with_no_remedy_crosses_a_separation_by_itself(plan: Plan, service: Service) {
-  require plan.breach_after([:fit(service)]) is not none
-  require Draft(plan, :change(:fit(service))).remedies().is_empty()
-  claim not keeps_all(Network { services: [service] }, plan.in_force)
-}
-
-pub proof fn a_refused_move_has_a_remedy(plan: Plan, device: Device, zone: Zone) {
-  require plan.breach_after([:move(device, zone)]) is not none
-  claim not Draft(plan, :change(:move(device, zone))).remedies().is_empty()
-
-  // At worst, the device is left alone in its zone, with no services.
-  alone = Network {}.with_device(device, zone)
-  prove grants(alone, [:move(device, zone)])
-  prove every apart in plan.in_force { apart.from != apart.to } by {
-    prove not is_route(plan.network, [apart.from], apart.from, apart.to)
-  }
-
-  prove keeps_all(alone, plan.in_force)
-}
-
-pub proof fn a_waiting_separation_has_a_remedy(plan: Plan, separation: Separation) {
-  require plan.waiting.has(separation) and separation.from != separation.to
-  claim not Draft(plan, :separation(separation)).remedies().is_empty()
-
-  prove keeps_all(Network {}, [separation])
-}
-
-// This makes the same calls as a remedy's button. It isn't a lemma, since `apply` edits the plan.
-pub fn a_remedy_is_accepted_and_grants_the_wish(
-  plan: Plan,
-  wish: Wish,
-  remedy: Remedy,
-) -> ProofOnly<Bool> {
-  claim result
-
-  draft = Draft(plan, wish)
-  if not draft.remedies().has(remedy) { return proof_only(true) }
-  changes = draft.changes_for(remedy)
-  outcome = after_changes(copy plan.network, changes)
-  checked = after_changes(copy draft.network, remedy)
-  proof changes_add_up(plan.network, draft.wanted, draft.network, remedy)
-  proof concessions_only_take_away(draft.network, remedy)
-  proof hops_after(draft.network, remedy, outcome)
-  proof hops_after(draft.network, remedy, checked)
-  proof closing_hops_breaks_nothing(checked, outcome, draft.separations)
-  prove if wish is :separation(_) { keeps_all(outcome, plan.in_force) } by {
-    closing_hops_breaks_nothing(plan.network, outcome, plan.in_force)
-  }
-
-  prove grants(outcome, draft.wanted)
-
-  var mended = copy plan
-  is_accepted = mended.apply(changes)
-  proof_only(
-    is_accepted and is_granted(mended, wish) and mended.network.has_no_hop_beyond(draft.network)
-  )
-}
-
-spec fn is_granted(plan: Plan, wish: Wish) -> Bool {
-  match wish {
-    :change(change) => is_made(plan.network, change)
-    :separation(separation) => plan.in_force.has(separation) or not plan.has(separation)
-  }
-}
-
-pub fn a_first_step_is_accepted(plan: Plan, wish: Wish, step: Remedy) -> Bool {
-  claim result
-
-  draft = Draft(plan, wish)
-  if not draft.first_steps().has(step) { return true }
-  changes = draft.changes_for(step)
-  outcome = after_changes(copy plan.network, changes)
-  proof hops_after(plan.network, changes, outcome)
-  proof closing_hops_breaks_nothing(plan.network, outcome, plan.in_force)
-
-  var narrowed = copy plan
-  narrowed.apply(changes)
-}
+// ---- Numbers ----
 
 pub proof fn no_address_has_two_owners(plan: Plan, address: Address, one: Device, other: Device) {
   require is_given(plan.numbers, one, address) and is_given(plan.numbers, other, address)

@@ -19,6 +19,21 @@ test "the hotel is drawn with its devices, its zones and a wire for each pair th
     == ["Outside", "Guest zone", "Office zone", "Payments zone", "Security zone", "Building zone"]
 }
 
+test "the README's example runs as shown" with test_tabs {
+  tab = open_tab("/")
+  tab.click(css(".ruled-out button", text: "Guest printing"))
+  expect tab.texts(css(".device-name")) == ["Guests", "Printer", "Front desk", "Payment terminals"]
+  for button in ["Give the printer its own zone", "Sheet and bench", "Download"] {
+    tab.click(button)
+  }
+
+  line = "19 ALLOW guests            -> printer           tcp/631   # For “Guest printing”."
+  expect tab.downloads()[0].text().lines().has(line)
+  expect ["From", "To", "Protocol", "Port"].map(field => tab.value(field))
+    == ["guests", "printer", "tcp", "631"]
+  expect tab.texts(css(".stamp, #deciding-rule")) == ["Allowed", "Rule 19. For “Guest printing”."]
+}
+
 test "the chapters lead on from one another, and each fits a phone" with test_tabs {
   set_time_limit(120s)
   tab = open_tab("/")

@@ -29,7 +29,7 @@ var refused: Refused? = none
 // Whether the entry that has ended since the pointer last went down was refused or lost a number.
 var has_bad_news = false
 
-// The press
+// ---- The press ----
 
 // The page calls this whenever the pointer goes down, which is before any entry ends.
 pub fn begin_press() { @has_bad_news = false }
@@ -45,7 +45,7 @@ pub fn finish_press(click: PointerEvent) {
 // A key's click has a count of 0. It ends no entry, since the focus had already left the field.
 fn brought_bad_news(click: PointerEvent) -> Bool { click.click_count > 0 and @has_bad_news }
 
-// The entry
+// ---- The entry ----
 
 // Nothing is saved as she types, since half of a subnet could cost its devices their addresses.
 pub view NumberField(slot: Slot, label: Str, hint: Str) {
@@ -121,7 +121,7 @@ fn slot_title(slot: Slot) -> Text {
   }
 }
 
-// A refusal
+// ---- A refusal ----
 
 fn drop_refused_entry() {
   if edit @refused is some(entry) { entry.is_in_field = false }
@@ -147,7 +147,7 @@ task report_hidden_refusal {
   if not @is_page_turned { @refused = Refused { ..hidden, is_hidden_by_click: false } }
 }
 
-// A choice
+// ---- A choice ----
 
 // A button that waits for another click if its press has shown her something new. `warning` is the
 // part of its words that an entry can change.
